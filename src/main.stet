@@ -2,10 +2,13 @@
 import cli
 import io
 import ./assembler
+import ./layout
+import ./listing
 
 // Confines a plugin's stores and jumps to its own region.
 type Command =
   | assemble(source: cli.File, Output)  // turn assembly text into a plugin
+  | list(plugin: cli.File)              // print a plugin's instructions
 
 data Output {
   out: cli.File,  // where to write the plugin
@@ -25,6 +28,20 @@ fn assemble(source: cli.File, out: cli.File) {
   save_plugin(code, source, out)
 }
 
+fn list(plugin: cli.File) {
+  code = read_plugin(plugin)
+  io.with_stdout(add => listing.write(code, add))
+}
+
+fn read_plugin(plugin: cli.File) -> List<u8> {
+  io.read(
+    plugin.path(),
+    max_bytes: layout.max_code_size,
+  ) catch io.Error { reason: :too_large, .. } {
+    fail Refused { message: "{plugin.text()}: it doesn't fit in a plugin's code space" }
+  }
+}
+
 fn save_plugin(code: [u8], input: cli.File, out: cli.File) {
   if io.is_same_file(input.path(), out.path()) {
     fail cli.invalid("fence", "--out would overwrite the input")
@@ -36,6 +53,7 @@ fn save_plugin(code: [u8], input: cli.File, out: cli.File) {
 fn perform(command: Command) {
   match command {
     :assemble(source, output) => assemble(source, output.out)
+    :list(plugin) => list(plugin)
   }
 }
 

@@ -19,6 +19,14 @@ test "assemble writes a plugin, or says which line is wrong" with scenarios {
   })
 }
 
+test "list prints a plugin" with scenarios {
+  with_tool(() => {
+    write_file("plugin", [0x01])
+    expect run_command("list plugin")
+      == CommandResult { stdout: "halt                                ; 10000000\n" }
+  })
+}
+
 test "a missing file or a wrong command line exits with 2" with scenarios {
   with_tool(() => {
     expect run_command("assemble x.s -o x")
