@@ -1,0 +1,119 @@
+// Runs the invented machine's code. It protects nothing: a store to the drawing overwrites it, and
+// a jump may land on any byte. It knows nothing of masks, bundles or the verifier.
+import ./isa { Access, Condition, Instruction, Operation, Width }
+import ./layout
+
+pub type Registers = [u32; 16]
+
+pub type Stop =
+  | halted
+  | trapped
+  | bad_instruction
+  | left_code_space
+  | bad_load(address: u32)
+  | bad_store(address: u32)
+
+pub data Memory { plugin_data: List<u8>, drawing: List<u8> }
+
+pub data Machine { registers: Registers, pc: u32, memory: Memory }
+
+// Runs one instruction. If that stops the machine, it returns why, and `pc` stays where it was.
+pub inline fn Machine.step(edit self, code: [u8]) -> Stop? {
+  at = Int(@pc) - layout.code_start
+  if not (0 <= at < layout.code_space) { return :left_code_space }
+  if at >= code.size { return :trapped }
+  instruction = isa.decode(code[at..]) else return :bad_instruction
+
+  var next = @pc + u32(instruction.size())
+  match instruction {
+    :trap => return :trapped
+    :halt => return :halted
+    :pad(_) => {}
+    :move(to, from) => @registers[to] = @registers[from]
+    :set(to, value) | :address(to, value) => @registers[to] = value
+    :compute(operation, to, left, right) =>
+      @registers[to] = compute(operation, @registers[left], @registers[right])
+    :compute_with(operation, to, left, value) =>
+      @registers[to] = compute(operation, @registers[left], value)
+    :load(to, access) => {
+      address = address_of(access, @registers)
+      @registers[to] = @memory.load(address, access.width) else return :bad_load(address)
+    }
+    :store(access, from) => {
+      address = address_of(access, @registers)
+      if not @memory.store(address, access.width, @registers[from]) { return :bad_store(address) }
+    }
+    :branch(condition, left, right, target) => {
+      if compare(condition, @registers[left], @registers[right]) { next = target }
+    }
+    :jump(target) => next = target
+    :jump_via(register) => next = @registers[register]
+    :call(target) => @registers[isa.link_register] = replace(edit next, target)
+    :call_via(register) => @registers[isa.link_register] = replace(edit next, @registers[register])
+  }
+
+  @pc = next
+  none
+}
+
+// Arithmetic wraps, and a shift uses the low five bits of its count.
+fn compute(operation: Operation, left: u32, right: u32) -> u32 {
+  match operation {
+    :add => left +% right
+    :subtract => left -% right
+    :multiply => left *% right
+    :bit_and => left & right
+    :bit_or => left | right
+    :bit_xor => left ^ right
+    :shift_left => left <<% (right % 32)
+    :shift_right => left >> (right % 32)
+  }
+}
+
+fn compare(condition: Condition, left: u32, right: u32) -> Bool {
+  match condition {
+    :equal => left == right
+    :unequal => left != right
+    :less => left < right
+    :at_least => left >= right
+  }
+}
+
+fn address_of(access: Access, registers: Registers) -> u32 {
+  registers[access.base] +% u32.wrap(access.offset)
+}
+
+// Returns none unless every byte is mapped. The code can't be read.
+fn Memory.load(self, address: u32, width: Width) -> u32? {
+  if address >= layout.drawing_start {
+    read_at(@drawing, Int(address) - layout.drawing_start, width)
+  } else {
+    read_at(@plugin_data, Int(address) - layout.data_start, width)
+  }
+}
+
+// Returns false, and changes nothing, unless every byte is mapped. The code can't be written.
+pub fn Memory.store(edit self, address: u32, width: Width, value: u32) -> Bool {
+  if address >= layout.drawing_start {
+    write_at(edit @drawing, Int(address) - layout.drawing_start, width, value)
+  } else {
+    write_at(edit @plugin_data, Int(address) - layout.data_start, width, value)
+  }
+}
+
+fn read_at(bytes: [u8], at: Int, width: Width) -> u32? {
+  match width {
+    :byte => u32(try bytes.get(at))
+    :word => bytes.le32(at)
+  }
+}
+
+fn write_at(edit bytes: [u8], at: Int, width: Width, value: u32) -> Bool {
+  if at < 0 or at > bytes.size - width.size { return false }
+  match width {
+    :byte => bytes[at] = u8.wrap(value)
+    :word => bytes.store_le32(at, value)
+  }
+
+  true
+}
