@@ -4,11 +4,13 @@ import io
 import ./assembler
 import ./layout
 import ./listing
+import ./verifier
 
 // Confines a plugin's stores and jumps to its own region.
 type Command =
   | assemble(source: cli.File, Output)  // turn assembly text into a plugin
   | list(plugin: cli.File)              // print a plugin's instructions
+  | verify(plugin: cli.File)            // check that a plugin is fenced in
 
 data Output {
   out: cli.File,  // where to write the plugin
@@ -33,6 +35,17 @@ fn list(plugin: cli.File) {
   io.with_stdout(add => listing.write(code, add))
 }
 
+fn verify(plugin: cli.File) {
+  code = read_plugin(plugin)
+  verifier.verify(code) catch rejection { fail rejected(plugin, rejection) }
+  Console.print("accepted: {(code.size / layout.bundle_size).with_noun("bundle", "bundles")}")
+}
+
+fn rejected(plugin: cli.File, rejection: verifier.Rejection) -> Refused {
+  address = layout.code_start + rejection.offset
+  Refused { message: "{plugin.text()}: rejected at {address.hex(8)}: {rejection.reason.message}" }
+}
+
 fn read_plugin(plugin: cli.File) -> List<u8> {
   io.read(
     plugin.path(),
@@ -54,6 +67,7 @@ fn perform(command: Command) {
   match command {
     :assemble(source, output) => assemble(source, output.out)
     :list(plugin) => list(plugin)
+    :verify(plugin) => verify(plugin)
   }
 }
 

@@ -27,6 +27,18 @@ test "list prints a plugin" with scenarios {
   })
 }
 
+test "verify accepts a plugin, or says where it's unsafe" with scenarios {
+  with_tool(() => {
+    write_file("safe", List.filled(64, 0x01))
+    expect run_command("verify safe") == CommandResult { stdout: "accepted: 2 bundles\n" }
+
+    write_file("unsafe", List.filled(32, u8(0x01)) + List.filled(32, 0x12))
+    message =
+      "fence: unsafe: rejected at 10000020: this store isn't masked into the plugin's data\n"
+    expect run_command("verify unsafe") == CommandResult { exit_code: 1, stderr: message }
+  })
+}
+
 test "a missing file or a wrong command line exits with 2" with scenarios {
   with_tool(() => {
     expect run_command("assemble x.s -o x")

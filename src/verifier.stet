@@ -1,0 +1,110 @@
+// Decides whether a plugin is fenced in, from its bytes alone. It uses nothing of the rewriter's.
+//
+// Each bundle is checked by itself, starting with nothing known about any register. Every jump has
+// to land on the start of a bundle. So a store or an indirect jump can only be reached through the
+// instructions before it in its bundle, and those have to pin down enough bits of its address.
+must not panic
+
+import ./isa { Instruction }
+import ./layout { bundle_size }
+
+pub table Reason   | message: Str {
+  too_large        | "the code doesn't fit in the plugin's code space"
+  partial_bundle   | "the last bundle isn't full"
+  bad_instruction  | "this isn't an instruction"
+  crosses_boundary | "this instruction crosses a bundle boundary"
+  unmasked_store   | "this store isn't masked into the plugin's data"
+  unmasked_jump    | "this indirect jump isn't masked to the start of a bundle"
+  bad_target       | "this jump's target isn't the start of a bundle in the plugin's code"
+}
+
+// The first thing that's wrong, and how far into the code it is.
+pub data Rejection { offset: Size, reason: Reason }
+
+// What's known of a register: `register & mask == value`.
+data Known { mask: u32, value: u32 }
+type Facts = [Known; 16]
+
+const unknown = Known { mask: 0, value: 0 }
+const no_facts: Facts = [unknown; 16]
+
+pub fn verify(code: [u8]) {
+  if code.size > layout.max_code_size {
+    fail Rejection { offset: layout.max_code_size, reason: :too_large }
+  }
+
+  bundles = code.size / bundle_size
+  for index in 0..bundles { verify_bundle(code, index * bundle_size) }
+  if code.size > bundles * bundle_size {
+    fail Rejection { offset: bundles * bundle_size, reason: :partial_bundle }
+  }
+}
+
+fn verify_bundle(code: [u8], start: Size) {
+  require start + bundle_size <= code.size
+
+  end = start + bundle_size
+  var facts = no_facts, at = start
+  while at < end {
+    instruction = isa.decode(code[at..end]) else {
+      is_instruction = isa.decode(code[at..]) is not none
+      fail Rejection {
+        offset: at,
+        reason: if is_instruction { :crosses_boundary } else { :bad_instruction },
+      }
+    }
+
+    if objection(facts, instruction) is some(reason) { fail Rejection { offset: at, reason } }
+    learn(edit facts, instruction)
+    at += instruction.size()
+  }
+}
+
+// Returns why the instruction may not run when only these facts are known, or none if it may.
+inline fn objection(facts: Facts, instruction: Instruction) -> Reason? {
+  match instruction {
+    :store(access, _) => if is_data_address(facts[access.base]) { none } else { :unmasked_store }
+    :jump_via(register) | :call_via(register) => if is_entry(facts[register]) {
+      none
+    } else {
+      :unmasked_jump
+    }
+    :jump(target) | :call(target) | :branch(_, _, _, target) => if is_entry(exactly(target)) {
+      none
+    } else {
+      :bad_target
+    }
+    :trap | :halt | :pad(_) | :move(..) | :set(..) | :address(..) => none
+    :compute(..) | :compute_with(..) | :load(..) => none
+  }
+}
+
+// Updates the facts to those that hold after the instruction.
+inline fn learn(edit facts: Facts, instruction: Instruction) {
+  match instruction {
+    :set(to, value) | :address(to, value) => facts[to] = exactly(value)
+    :move(to, from) => facts[to] = facts[from]
+    :compute_with(:bit_and, to, from, bits) => facts[to] = Known {
+      mask: facts[from].mask | ~bits,
+      value: facts[from].value & bits,
+    }
+    :compute_with(:bit_or, to, from, bits) => facts[to] = Known {
+      mask: facts[from].mask | bits,
+      value: facts[from].value | bits,
+    }
+    :compute_with(_, to, _, _) | :compute(_, to, _, _) | :load(to, _) => facts[to] = unknown
+    :call(_) | :call_via(_) => facts[isa.link_register] = unknown
+    :trap | :halt | :pad(_) | :store(..) | :branch(..) | :jump(_) | :jump_via(_) => {}
+  }
+}
+
+fn exactly(value: u32) -> Known { Known { mask: 0xffff_ffff, value } }
+
+fn is_data_address(known: Known) -> Bool { is_pinned(known, layout.data_start, layout.data_mask) }
+
+fn is_entry(known: Known) -> Bool { is_pinned(known, layout.code_start, layout.entry_mask) }
+
+// Whether every bit but the `free` ones is known, and is the same as in `start`.
+fn is_pinned(known: Known, start: u32, free: u32) -> Bool {
+  (known.mask | free) == 0xffff_ffff and (known.value & ~free) == start
+}
