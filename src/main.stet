@@ -4,6 +4,7 @@ import io
 import ./assembler
 import ./layout
 import ./listing
+import ./studio
 import ./verifier
 
 // Confines a plugin's stores and jumps to its own region.
@@ -11,15 +12,23 @@ type Command =
   | assemble(source: cli.File, Output)  // turn assembly text into a plugin
   | list(plugin: cli.File)              // print a plugin's instructions
   | verify(plugin: cli.File)            // check that a plugin is fenced in
+  // verify a plugin, and run it on a drawing
+  | run(plugin: cli.File, drawing: cli.File, RunOptions)
 
 data Output {
   out: cli.File,  // where to write the plugin
 }
 
+data RunOptions {
+  unchecked: Bool,   // skip the verifier, to see what a faulty plugin does without the fence
+  max_steps: Size?,  // stop the plugin after this many instructions
+}
+
 Command is cli.Cli
+RunOptions is cli.Cli
 Output is cli.Cli { out as "-o --out" }
 
-// The input was read, but can't be used. The command exits with 1.
+// The input can't be used, or the plugin didn't finish cleanly. The command exits with 1.
 type Refused { message: Text }
 
 fn assemble(source: cli.File, out: cli.File) {
@@ -41,17 +50,57 @@ fn verify(plugin: cli.File) {
   Console.print("accepted: {(code.size / layout.bundle_size).with_noun("bundle", "bundles")}")
 }
 
+// Prints the plugin's result. The open drawing is a copy in memory, and its file is never written.
+fn run(plugin: cli.File, drawing_file: cli.File, options: RunOptions) {
+  code = read_plugin(plugin)
+  drawing = read_at_most(drawing_file, studio.max_drawing_size)
+  max_steps: Int = options.max_steps else Int.max_value()
+  outcome = if options.unchecked {
+    studio.run_unchecked(code, drawing, max_steps)
+  } else {
+    studio.run(code, drawing, max_steps) catch rejection { fail rejected(plugin, rejection) }
+  }
+
+  if trouble(outcome, drawing) is some(message) {
+    fail Refused { message: "{plugin.text()}: {message}" }
+  }
+
+  io.with_stdout(add => add(outcome.canvas()))
+}
+
+// Says what went wrong in a run, or returns none if the plugin halted and did no harm.
+fn trouble(outcome: studio.Outcome, drawing: [u8]) -> Text? {
+  var overwritten = 0
+  for at, byte in outcome.machine.memory.drawing { overwritten += Int(byte != drawing[at]) }
+  if overwritten > 0 {
+    return "it overwrote {overwritten.with_noun("byte", "bytes")} of the open drawing"
+  }
+
+  cause = match outcome.stop {
+    some(:halted) => return none
+    some(:trapped) => "it reached a trap"
+    some(:bad_instruction) => "this isn't an instruction"
+    some(:left_code_space) => "this is outside its code space"
+    some(:bad_load(address)) => "it can't load from {address.hex(8)}"
+    some(:bad_store(address)) => "it can't store to {address.hex(8)}"
+    none => "it used up its {outcome.steps.with_noun("step", "steps")}"
+  }
+
+  "stopped at {outcome.machine.pc.hex(8)}: {cause}"
+}
+
 fn rejected(plugin: cli.File, rejection: verifier.Rejection) -> Refused {
   address = layout.code_start + rejection.offset
   Refused { message: "{plugin.text()}: rejected at {address.hex(8)}: {rejection.reason.message}" }
 }
 
-fn read_plugin(plugin: cli.File) -> List<u8> {
-  io.read(
-    plugin.path(),
-    max_bytes: layout.max_code_size,
-  ) catch io.Error { reason: :too_large, .. } {
-    fail Refused { message: "{plugin.text()}: it doesn't fit in a plugin's code space" }
+fn read_plugin(plugin: cli.File) -> List<u8> { read_at_most(plugin, layout.max_code_size) }
+
+fn read_at_most(file: cli.File, max_bytes: Size) -> List<u8> {
+  io.read(file.path(), max_bytes: max_bytes) catch io.Error { reason: :too_large, .. } {
+    fail Refused {
+      message: "{file.text()}: the machine only has room for {max_bytes.with_commas()} bytes",
+    }
   }
 }
 
@@ -68,6 +117,7 @@ fn perform(command: Command) {
     :assemble(source, output) => assemble(source, output.out)
     :list(plugin) => list(plugin)
     :verify(plugin) => verify(plugin)
+    :run(plugin, drawing, options) => run(plugin, drawing, options)
   }
 }
 

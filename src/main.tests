@@ -39,6 +39,46 @@ test "verify accepts a plugin, or says where it's unsafe" with scenarios {
   })
 }
 
+// Assembles a plugin, and runs it on the drawing "ink".
+fn run_source(source: Str, options: Str) -> CommandResult {
+  write_file("plugin", assembler.assemble(source))
+  write_file("drawing", "ink")
+  run_command("run plugin drawing {options}")
+}
+
+fn refusal(message: Str) -> CommandResult {
+  CommandResult { exit_code: 1, stderr: "fence: plugin: {message}\n" }
+}
+
+test "run prints an accepted plugin's result, and runs no other unless it's told to"
+    with scenarios {
+  with_tool(() => {
+    expect run_source("set r2, 0x20000000\nset r3, 65\nstore8 [r2], r3\nhalt\npad 15", "")
+      == CommandResult { stdout: "Ank" }
+
+    faulty = "store8 [r0], r1\nhalt\npad 27"
+    expect run_source(faulty, "")
+      == refusal("rejected at 10000000: this store isn't masked into the plugin's data")
+    expect run_source(faulty, "--unchecked") == refusal("it overwrote 1 byte of the open drawing")
+    expect read_file("drawing") == "ink"
+  })
+}
+
+test "run says why a plugin stopped" with scenarios {
+  (source, message) = each(
+    ("pad 3", "10000003: it reached a trap"),
+    ("bytes 255", "10000000: this isn't an instruction"),
+    ("jump r0", "40000000: this is outside its code space"),
+    ("load8 r0, [r0+3]", "10000000: it can't load from 40000003"),
+    ("store8 [r13], r0", "10000000: it can't store to 21000000"),
+    ("again: jump again", "10000000: it used up its 9 steps"),
+  )
+
+  with_tool(() => {
+    expect run_source(source, "--unchecked --max-steps 9") == refusal("stopped at {message}")
+  })
+}
+
 test "a missing file or a wrong command line exits with 2" with scenarios {
   with_tool(() => {
     expect run_command("assemble x.s -o x")

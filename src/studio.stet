@@ -1,0 +1,52 @@
+// Runs a plugin beside the open drawing.
+//
+// The plugin starts at its first byte. r0 points to the drawing, r1 has its size, r2 points to the
+// canvas, and r13 to the end of the data, for a stack. The canvas is a copy of the drawing at the
+// start of the plugin's data, and what's in it when the plugin halts is the plugin's result.
+import ./layout
+import ./machine { Machine, Memory, Registers, Stop }
+import ./verifier
+
+// The canvas takes at most half of the data, which leaves the rest for tables and a stack.
+pub const max_drawing_size = layout.data_size / 2
+
+pub type Drawing = List<u8> where it.size <= max_drawing_size
+
+// How a run ended. `stop` is none if the plugin used up its steps.
+pub data Outcome { stop: Stop?, steps: Int, machine: Machine }
+
+// Runs the plugin if the verifier accepts it.
+pub fn run(code: [u8], drawing: Drawing, max_steps: Int) -> Outcome fails verifier.Rejection {
+  verifier.verify(code)
+  run_unchecked(code, drawing, max_steps)
+}
+
+// Runs any code at all, to show what the fence is for.
+pub fn run_unchecked(code: [u8], drawing: Drawing, max_steps: Int) -> Outcome {
+  var plugin_data = List.filled(layout.data_size, u8(0))
+  plugin_data[..drawing.size].copy_from(drawing)
+  var machine = Machine {
+    registers: first_registers(drawing),
+    pc: layout.code_start,
+    memory: Memory { plugin_data, drawing },
+  }
+
+  var steps = 0
+  while steps < max_steps {
+    steps += 1
+    if machine.step(code) is some(stop) { return Outcome { stop, steps, machine } }
+  }
+
+  Outcome { stop: none, steps, machine }
+}
+
+fn first_registers(drawing: Drawing) -> Registers {
+  var registers = [u32(0); 16]
+  registers[0] = layout.drawing_start
+  registers[1] = u32(drawing.size)
+  registers[2] = layout.data_start
+  registers[13] = layout.data_start + layout.data_size
+  registers
+}
+
+pub fn Outcome.canvas(self) -> [u8] { @machine.memory.plugin_data[..@machine.memory.drawing.size] }
