@@ -30,3 +30,7 @@ pub const data_mask = data_size - 1
 // `(address & entry_mask) | code_start` is always an entry: the start of a bundle in the code
 // space.
 pub const entry_mask = code_space - bundle_size
+
+pub fn is_entry(address: u32) -> Bool {
+  code_start <= address < code_start + code_space and address % bundle_size == 0
+}
