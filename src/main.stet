@@ -4,14 +4,16 @@ import io
 import ./assembler
 import ./layout
 import ./listing
+import ./rewriter
 import ./studio
 import ./verifier
 
 // Confines a plugin's stores and jumps to its own region.
 type Command =
   | assemble(source: cli.File, Output)  // turn assembly text into a plugin
-  | list(plugin: cli.File)              // print a plugin's instructions
-  | verify(plugin: cli.File)            // check that a plugin is fenced in
+  | list(plugin: cli.File)  // print a plugin's instructions
+  | rewrite(plugin: cli.File, Output)  // mask a plugin's stores and jumps, and pack it into bundles
+  | verify(plugin: cli.File)  // check that a plugin is fenced in
   // verify a plugin, and run it on a drawing
   | run(plugin: cli.File, drawing: cli.File, RunOptions)
 
@@ -44,10 +46,24 @@ fn list(plugin: cli.File) {
   io.with_stdout(add => listing.write(code, add))
 }
 
+fn rewrite(plugin: cli.File, out: cli.File) {
+  code = read_plugin(plugin)
+  rewritten = rewriter.rewrite(code) catch refusal {
+    fail Refused {
+      message: "{plugin.text()}: can't rewrite {address_text(refusal.offset)}: {refusal.reason.message}",
+    }
+  }
+
+  save_plugin(rewritten.code, plugin, out)
+  Console.print(
+    "{code.size.with_noun("byte", "bytes")} became {bundles_text(rewritten.code)}, with {rewritten.masks_added.with_noun("mask", "masks")} added"
+  )
+}
+
 fn verify(plugin: cli.File) {
   code = read_plugin(plugin)
   verifier.verify(code) catch rejection { fail rejected(plugin, rejection) }
-  Console.print("accepted: {(code.size / layout.bundle_size).with_noun("bundle", "bundles")}")
+  Console.print("accepted: {bundles_text(code)}")
 }
 
 // Prints the plugin's result. The open drawing is a copy in memory, and its file is never written.
@@ -90,8 +106,14 @@ fn trouble(outcome: studio.Outcome, drawing: [u8]) -> Text? {
 }
 
 fn rejected(plugin: cli.File, rejection: verifier.Rejection) -> Refused {
-  address = layout.code_start + rejection.offset
-  Refused { message: "{plugin.text()}: rejected at {address.hex(8)}: {rejection.reason.message}" }
+  address = address_text(rejection.offset)
+  Refused { message: "{plugin.text()}: rejected at {address}: {rejection.reason.message}" }
+}
+
+fn address_text(offset: Size) -> Text { (layout.code_start + offset).hex(8) }
+
+fn bundles_text(code: [u8]) -> Text {
+  (code.size / layout.bundle_size).with_noun("bundle", "bundles")
 }
 
 fn read_plugin(plugin: cli.File) -> List<u8> { read_at_most(plugin, layout.max_code_size) }
@@ -116,6 +138,7 @@ fn perform(command: Command) {
   match command {
     :assemble(source, output) => assemble(source, output.out)
     :list(plugin) => list(plugin)
+    :rewrite(plugin, output) => rewrite(plugin, output.out)
     :verify(plugin) => verify(plugin)
     :run(plugin, drawing, options) => run(plugin, drawing, options)
   }

@@ -27,6 +27,20 @@ test "list prints a plugin" with scenarios {
   })
 }
 
+test "rewrite writes a plugin that's accepted, or says why it can't" with scenarios {
+  with_tool(() => {
+    write_file("raw", assembler.assemble("store8 [r1], r2"))
+    expect run_command("rewrite raw -o fenced")
+      == CommandResult { stdout: "4 bytes became 1 bundle, with 1 mask added\n" }
+    expect run_command("verify fenced") == CommandResult { stdout: "accepted: 1 bundle\n" }
+
+    message = "can't rewrite 10000000: this instruction uses r15, which is kept for masks"
+    expect run_command("rewrite fenced -o again")
+      == CommandResult { exit_code: 1, stderr: "fence: fenced: {message}\n" }
+    expect read_file_bytes("again") is none
+  })
+}
+
 test "verify accepts a plugin, or says where it's unsafe" with scenarios {
   with_tool(() => {
     write_file("safe", List.filled(64, 0x01))

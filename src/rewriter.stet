@@ -1,0 +1,134 @@
+// Rewrites a plugin's code so that the verifier accepts it.
+//
+// Each place that the plugin names as a target moves to the start of a bundle, and the targets are
+// changed to match. The packer does the rest.
+import ./isa { Instruction, Register }
+import ./layout { bundle_size }
+import ./packer { Packer }
+
+pub table Reason  | message: Str {
+  bad_instruction | "this isn't an instruction"
+  uses_scratch    | "this instruction uses r15, which is kept for masks"
+  bad_target      | "this instruction's target isn't one of the plugin's instructions"
+  too_large       | "with its masks, the code doesn't fit in the plugin's code space"
+}
+
+// Why the code can't be rewritten, and how far into it that was found.
+pub data Refusal { offset: Size, reason: Reason }
+
+pub data Rewritten { code: List<u8>, masks_added: Size }
+
+// What's at an offset in the original code. A landing is an instruction that some other names.
+type Place = inside | instruction | landing
+
+type Bundle = Int where 0 <= it <= layout.max_code_size / bundle_size
+
+// The bundle that each landing has moved to, by its original address.
+type Moves = Map<u32, Bundle>
+
+pub fn rewrite(code: [u8]) -> Rewritten fails Refusal {
+  if code.size > layout.max_code_size {
+    fail Refusal { offset: layout.max_code_size, reason: :too_large }
+  }
+
+  var places = find_instructions(code)
+  var moves = mark_landings(code, edit places)
+
+  // The packer's layout doesn't depend on any target. So the first pass, with every landing still
+  // in bundle 0, finds where each one goes, and the second writes that in.
+  _ = pack(code, places, edit moves)
+  packed = pack(code, places, edit moves)
+  Rewritten { code: packed.code, masks_added: packed.masks_added }
+}
+
+// Returns a place for each byte, and one for the end, where running on or jumping finds a trap.
+fn find_instructions(code: [u8]) -> List<Place> {
+  var places = List.filled(code.size + 1, Place.inside), at = 0
+  while at < code.size {
+    instruction = isa.decode(code[at..]) else fail Refusal { offset: at, reason: :bad_instruction }
+    if names_register(instruction, packer.scratch) {
+      fail Refusal { offset: at, reason: :uses_scratch }
+    }
+
+    places[at] = :instruction
+    at += instruction.size()
+  }
+
+  places[code.size] = :instruction
+  places
+}
+
+fn mark_landings(code: [u8], edit places: [Place]) -> Moves {
+  var moves: Moves = Map(), at = 0
+  while at < code.size {
+    instruction = instruction_at(code, at)
+    if target_of(instruction) is some(target) {
+      offset = Int(target) - layout.code_start
+      if places.get(offset) is none | some(:inside) {
+        fail Refusal { offset: at, reason: :bad_target }
+      }
+
+      places[offset] = :landing
+      moves[target] = 0
+    }
+
+    at += instruction.size()
+  }
+
+  moves
+}
+
+fn pack(code: [u8], places: [Place], edit moves: Moves) -> Packer {
+  var packed = Packer.new(), at = 0
+  loop {
+    is_landing = places[at] is :landing
+    if is_landing or at == code.size { packed.finish_bundle() }
+    if packed.code.size > layout.max_code_size { fail Refusal { offset: at, reason: :too_large } }
+    if is_landing {
+      moves[u32(layout.code_start + at)] = packed.code.size / bundle_size
+    }
+
+    if at == code.size { return packed }
+
+    instruction = instruction_at(code, at)
+    packed.add(retargeted(instruction, moves))
+    at += instruction.size()
+  }
+}
+
+inline fn instruction_at(code: [u8], at: Size) -> Instruction {
+  isa.decode(code[at..]) else panic("find_instructions has decoded all of the code")
+}
+
+fn target_of(instruction: Instruction) -> u32? {
+  match instruction {
+    :address(_, target) | :branch(_, _, _, target) | :jump(target) | :call(target) => target
+    :trap | :halt | :pad(_) | :move(..) | :set(..) | :compute(..) | :compute_with(..) => none
+    :load(..) | :store(..) | :jump_via(_) | :call_via(_) => none
+  }
+}
+
+fn retargeted(instruction: Instruction, moves: Moves) -> Instruction {
+  match instruction {
+    :address(to, target) => :address(to, moved(target, moves))
+    :branch(condition, left, right, target) => :branch(condition, left, right, moved(target, moves))
+    :jump(target) => :jump(moved(target, moves))
+    :call(target) => :call(moved(target, moves))
+    else => instruction
+  }
+}
+
+fn moved(target: u32, moves: Moves) -> u32 {
+  bundle = moves.get(target) else panic("mark_landings has listed every target")
+  u32(layout.code_start + bundle * bundle_size)
+}
+
+fn names_register(instruction: Instruction, register: Register) -> Bool {
+  match instruction {
+    :trap | :halt | :pad(_) | :jump(_) | :call(_) => false
+    :set(a, _) | :address(a, _) | :jump_via(a) | :call_via(a) => a == register
+    :move(a, b) | :compute_with(_, a, b, _) | :branch(_, a, b, _) => a == register or b == register
+    :load(a, access) | :store(access, a) => a == register or access.base == register
+    :compute(_, a, b, c) => a == register or b == register or c == register
+  }
+}
