@@ -1,4 +1,5 @@
 import ./assembler
+import ./random_plugins
 import ./studio
 import ./verifier
 
@@ -92,4 +93,32 @@ test "any instructions with proper targets are rewritten, and accepted" (
   }
 
   verifier.verify(rewrite(code).code)
+}
+
+test "a plugin that behaves gives the same result after it's rewritten" (seed: u32) {
+  code = assembler.assemble(random_plugins.source(seed, is_faulty: false))
+  before = studio.run_unchecked(code, [1, 2, 3], 100_000)
+  after = studio.run(rewrite(code).code, [1, 2, 3], 100_000)
+  expect before.stop == :halted and after.stop == :halted
+  expect after.machine.memory == before.machine.memory
+
+  // The others hold code addresses, or belong to the rewriter.
+  for register in [0, 1, 2, 3, 4, 5, 6, 7, 8, 10, 11, 12, 13] {
+    expect after.machine.registers[register] == before.machine.registers[register]
+  }
+}
+
+test "faulty plugins overwrite the drawing until they're rewritten" {
+  drawing = List.filled(64, u8(0xaa))
+  var harmful = 0
+  for seed in 0..50 {
+    code = assembler.assemble(random_plugins.source(seed, is_faulty: true))
+    harmful += Int(studio.run_unchecked(code, drawing, 2000).machine.memory.drawing != drawing)
+
+    fenced = studio.run(rewrite(code).code, drawing, 2000)
+    expect fenced.machine.memory.drawing == drawing
+    expect fenced.stop is not some(:left_code_space | :bad_instruction)
+  }
+
+  expect harmful >= 10
 }
