@@ -55,8 +55,9 @@ fn rewrite(plugin: cli.File, out: cli.File) {
   }
 
   save_plugin(rewritten.code, plugin, out)
+  masks = "{rewritten.masks.added.with_noun("mask", "masks")} added and {rewritten.masks.omitted.with_commas()} omitted"
   Console.print(
-    "{code.size.with_noun("byte", "bytes")} became {bundles_text(rewritten.code)}, with {rewritten.masks_added.with_noun("mask", "masks")} added"
+    "{code.size.with_noun("byte", "bytes")} became {bundles_text(rewritten.code)}, with {masks}"
   )
 }
 

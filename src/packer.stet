@@ -1,20 +1,22 @@
-// Packs instructions into bundles, with a mask before each store and indirect jump.
+// Packs instructions into bundles, with a mask before each store and indirect jump that needs one.
 //
 // An address is masked in the scratch register, so the plugin's own registers keep their values.
 // A store's offset is added before the mask, since a base may point outside the data even though
 // the store lands inside, as a stack pointer does at first.
+import ./hints { Hints, scratch }
 import ./isa { Access, Instruction, Register }
 import ./layout { bundle_size }
-
-// Plugins have to leave this register to the rewriter.
-pub const scratch = 15
 
 const arithmetic_size = 6
 const mask_size = 2 * arithmetic_size
 
-pub type Packer { pub readonly code: List<u8>, pub readonly masks_added: Size }
+pub data MaskCounts { added: Size = 0, omitted: Size = 0 }
 
-pub fn Packer.new() -> Packer { Packer { code: [], masks_added: 0 } }
+pub type Packer { pub readonly code: List<u8>, pub readonly masks: MaskCounts, hints: Hints }
+
+pub fn Packer.new() -> Packer {
+  Packer { code: [], masks: MaskCounts {}, hints: Hints.new() }
+}
 
 // The instruction mustn't use the scratch register, and any target has to be an entry.
 pub fn Packer.add(edit self, instruction: Instruction) {
@@ -37,6 +39,14 @@ pub fn Packer.finish_bundle(edit self) {
 
 fn Packer.add_store(edit self, access: Access, from: Register) {
   store: Instruction = :store(Access { width: access.width, base: scratch, offset: 0 }, from)
+
+  // The hints only hold in this bundle, so they're no use to a store that doesn't fit in it.
+  if store.size() <= @room() and @hints.safe_access(access) is some(safe) {
+    @emit(:store(safe, from))
+    @masks.omitted += 1
+    return
+  }
+
   if access.offset == 0 {
     @make_room(mask_size + store.size())
     @emit_mask(access.base, layout.data_mask, layout.data_start)
@@ -46,20 +56,32 @@ fn Packer.add_store(edit self, access: Access, from: Register) {
     @emit_mask(scratch, layout.data_mask, layout.data_start)
   }
 
+  @hints.note_mask(access)
   @emit(store)
 }
 
 fn Packer.add_indirect(edit self, register: Register, is_call: Bool) {
-  jump: Instruction = if is_call { :call_via(scratch) } else { :jump_via(scratch) }
-  @make_room(mask_size + jump.size(), at_end: is_call)
+  size = indirect(register, is_call).size()
+  if size <= @room() and @hints.is_entry(register) {
+    @make_room(size, at_end: is_call)
+    @emit(indirect(register, is_call))
+    @masks.omitted += 1
+    return
+  }
+
+  @make_room(mask_size + size, at_end: is_call)
   @emit_mask(register, layout.entry_mask, layout.code_start)
-  @emit(jump)
+  @emit(indirect(scratch, is_call))
+}
+
+fn indirect(register: Register, is_call: Bool) -> Instruction {
+  if is_call { :call_via(register) } else { :jump_via(register) }
 }
 
 fn Packer.emit_mask(edit self, from: Register, mask: u32, start: u32) {
   @emit(:compute_with(:bit_and, scratch, from, mask))
   @emit(:compute_with(:bit_or, scratch, scratch, start))
-  @masks_added += 1
+  @masks.added += 1
 }
 
 // Pads so that the next `size` bytes share a bundle. A call goes `at_end`, so that its return
@@ -71,7 +93,10 @@ fn Packer.make_room(edit self, size: Int, at_end: Bool = false) {
   if at_end and @room() > size { @emit(:pad(@room() - size)) }
 }
 
-fn Packer.emit(edit self, instruction: Instruction) { isa.encode(edit @code, instruction) }
+fn Packer.emit(edit self, instruction: Instruction) {
+  isa.encode(edit @code, instruction)
+  if @room() == bundle_size { @hints = Hints.new() } else { @hints.follow(instruction) }
+}
 
 // The bytes that are left in the bundle that the next instruction would go in.
 fn Packer.room(self) -> Int { bundle_size - @code.size % bundle_size }

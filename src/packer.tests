@@ -51,3 +51,62 @@ test "a mask moves along with what it protects" {
 }
 
 test "a plugin's own padding is dropped" { expect packed("pad 9\nhalt") == "halt" }
+
+test "neighboring stores share a mask" {
+  expect packed("store8 [r1+4], r2\nstore8 [r1+3], r3")
+    == "add r15, r1, 4; {data_mask("r15")}; store8 [r15], r2; store8 [r15-1], r3"
+}
+
+test "a mask is shared across a constant step of its base" {
+  (step, offset) = each(("add r1, r1, 4", "+5"), ("sub r1, r1, 4", "-3"))
+  expect packed("store8 [r1], r2\n{step}\nstore8 [r1+1], r2")
+    == "{data_mask("r1")}; store8 [r15], r2; {step}; store8 [r15{offset}], r2"
+}
+
+test "a mask isn't shared with another base, a changed one, or a store that's too far off" {
+  rest = each(
+    "store8 [r3], r2",
+    "load32 r1, [r1]\nstore8 [r1], r2",
+    "add r1, r3, 4\nstore8 [r1], r2",
+    "add r1, r1, 32767\nstore8 [r1+1], r2",
+  )
+
+  expect packed("store8 [r1], r2\n{rest}").count("and r15") == 2
+}
+
+test "a new bundle needs a new mask" {
+  store = "store8 [r15], r2"
+  expect packed("store8 [r1], r2\n".repeat(6))
+    == "{data_mask("r1")}; {"{store}; ".repeat(4)}{store} | {data_mask("r1")}; {store}"
+
+  (before, before_shown) = filler(23)
+  expect packed("{before}set r1, 0x20000000\nstore8 [r1], r2")
+    == "{before_shown}set r1, 0x20000000; pad 3 | {data_mask("r1")}; {store}"
+}
+
+test "an address that the plugin has pinned down itself needs no mask" {
+  source = each(
+    "set r1, 0x20ffffff\nstore32 [r1+4], r2",
+    "set r1, 0x20000000\nmove r3, r1\nstore8 [r3], r2",
+    "and r1, r2, 255\nor r1, r1, 0x20800000\nstore8 [r1], r2",
+    "address r1, 0x10000020\njump r1",
+    "and r1, r2, 96\nor r1, r1, 0x10000080\njump r1",
+  )
+
+  expect packed(source) == source.replace("\n", "; ")
+}
+
+test "a call to a known entry needs no mask, and still ends its bundle" {
+  expect packed("address r1, 0x10000020\ncall r1") == "address r1, 0x10000020; pad 24; call r1 |"
+}
+
+test "an address that's nearly pinned down is masked" {
+  source = each(
+    "set r1, 0x21000000\nstore8 [r1], r2",
+    "and r1, r2, 0x1000000\nor r1, r1, 0x20000000\nstore8 [r1], r2",
+    "set r1, 0x10000001\njump r1",
+    "and r1, r2, 16\nor r1, r1, 0x10000000\njump r1",
+  )
+
+  expect packed(source).count("and r15") == 1
+}

@@ -2,9 +2,10 @@
 //
 // Each place that the plugin names as a target moves to the start of a bundle, and the targets are
 // changed to match. The packer does the rest.
+import ./hints
 import ./isa { Instruction, Register }
 import ./layout { bundle_size }
-import ./packer { Packer }
+import ./packer { MaskCounts, Packer }
 
 pub table Reason  | message: Str {
   bad_instruction | "this isn't an instruction"
@@ -16,7 +17,7 @@ pub table Reason  | message: Str {
 // Why the code can't be rewritten, and how far into it that was found.
 pub data Refusal { offset: Size, reason: Reason }
 
-pub data Rewritten { code: List<u8>, masks_added: Size }
+pub data Rewritten { code: List<u8>, masks: MaskCounts }
 
 // What's at an offset in the original code. A landing is an instruction that some other names.
 type Place = inside | instruction | landing
@@ -38,7 +39,7 @@ pub fn rewrite(code: [u8]) -> Rewritten fails Refusal {
   // in bundle 0, finds where each one goes, and the second writes that in.
   _ = pack(code, places, edit moves)
   packed = pack(code, places, edit moves)
-  Rewritten { code: packed.code, masks_added: packed.masks_added }
+  Rewritten { code: packed.code, masks: packed.masks }
 }
 
 // Returns a place for each byte, and one for the end, where running on or jumping finds a trap.
@@ -46,7 +47,7 @@ fn find_instructions(code: [u8]) -> List<Place> {
   var places = List.filled(code.size + 1, Place.inside), at = 0
   while at < code.size {
     instruction = isa.decode(code[at..]) else fail Refusal { offset: at, reason: :bad_instruction }
-    if names_register(instruction, packer.scratch) {
+    if names_register(instruction, hints.scratch) {
       fail Refusal { offset: at, reason: :uses_scratch }
     }
 

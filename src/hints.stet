@@ -1,0 +1,102 @@
+// What the rewriter has worked out about the registers since the current bundle began, which lets
+// it leave masks out. The verifier forgets everything at a bundle's start, so this has to as well.
+// It's cruder than the verifier's own analysis, and mustn't ever know more.
+import ./isa { Access, Instruction, Register }
+import ./layout
+
+pub type Kind =
+  | unknown
+  | data_offset   // has no bits outside data_mask
+  | entry_offset  // has no bits outside entry_mask, so it's a data_offset too
+  | data_address
+  | entry
+
+// The scratch register holds the masked value of `base + offset`.
+data Origin { base: Register, offset: u32 }
+
+pub type Hints { kinds: [Kind; 16], origin: Origin? }
+
+// Plugins have to leave this register to the rewriter, which masks addresses in it.
+pub const scratch = 15
+
+pub fn Hints.new() -> Hints { Hints { kinds: [Kind.unknown; 16], origin: none } }
+
+// Returns a way to make this store with no new mask, if there is one.
+pub fn Hints.safe_access(self, access: Access) -> Access? {
+  if @kinds[access.base] is :data_address { return access }
+
+  origin = try @origin
+  if origin.base != access.base or @kinds[scratch] is not :data_address { return none }
+  offset = try i16.of(i32.wrap(u32.wrap(access.offset) -% origin.offset))
+  Access { width: access.width, base: scratch, offset }
+}
+
+pub fn Hints.is_entry(self, register: Register) -> Bool { @kinds[register] is :entry }
+
+// Records that this access's address has just been masked into the scratch register.
+pub fn Hints.note_mask(edit self, access: Access) {
+  @origin = Origin { base: access.base, offset: u32.wrap(access.offset) }
+}
+
+// Updates the hints to those that hold after the instruction.
+pub fn Hints.follow(edit self, instruction: Instruction) {
+  (to, kind) = @result_of(instruction) else return
+  @kinds[to] = kind
+  if @origin is some(origin) and origin.base == to { @origin = origin.after(instruction) }
+}
+
+// Returns the register that the instruction writes, and what's known of its new value.
+fn Hints.result_of(self, instruction: Instruction) -> (Register, Kind)? {
+  match instruction {
+    :set(to, value) | :address(to, value) => (to, kind_of(value))
+    :move(to, from) => (to, @kinds[from])
+    :compute_with(:bit_and, to, _, bits) => (to, kind_of_offset(bits))
+    :compute_with(:bit_or, to, from, bits) => (to, combined(@kinds[from], kind_of(bits)))
+    :compute_with(_, to, _, _) | :compute(_, to, _, _) | :load(to, _) => (to, :unknown)
+    :call(_) | :call_via(_) => (isa.link_register, :unknown)
+    :trap | :halt | :pad(_) | :store(..) | :branch(..) | :jump(_) | :jump_via(_) => none
+  }
+}
+
+// Follows an instruction that writes the base. Adding a constant to it only changes the offset.
+fn Origin.after(self, instruction: Instruction) -> Origin? {
+  match instruction {
+    :compute_with(:add, _, from, step) if from == @base => Origin {
+      ..self,
+      offset: @offset -% step,
+    }
+    :compute_with(:subtract, _, from, step) if from == @base => Origin {
+      ..self,
+      offset: @offset +% step,
+    }
+    else => none
+  }
+}
+
+fn kind_of(value: u32) -> Kind {
+  if layout.is_entry(value) {
+    :entry
+  } else if layout.data_start <= value < layout.data_start + layout.data_size {
+    :data_address
+  } else {
+    :unknown
+  }
+}
+
+// The kind of any number that has no bits but these.
+fn kind_of_offset(bits: u32) -> Kind {
+  if (bits | layout.entry_mask) == layout.entry_mask {
+    :entry_offset
+  } else if (bits | layout.data_mask) == layout.data_mask {
+    :data_offset
+  } else {
+    :unknown
+  }
+}
+
+// The kind of a register once a constant has been or-ed into it.
+table combined(register: Kind, constant: Kind) -> Kind {
+  :data_offset or :entry_offset | :data_address => :data_address
+  :entry_offset                 | :entry        => :entry
+  _                             | _             => :unknown
+}
