@@ -1,0 +1,6 @@
+   /\_/\           
+  ( o.- )       _  
+   > ^ <______ / ) 
+   (          ' /  
+    \  ______  (   
+    (_/      (_/   

@@ -1,0 +1,26 @@
+// The plugins in examples/, from their source to their result.
+import ./assembler
+import ./rewriter
+import ./studio
+
+const mirror: [u8] = embed "../examples/mirror.s"
+const rain: [u8] = embed "../examples/rain.s"
+
+fn assembled(source: [u8]) -> List<u8> { assembler.assemble(source.utf8_lossy()) }
+
+test "mirror flips a drawing, with or without its masks" {
+  drawing = copy "(a/\n\n<bc".bytes
+  raw = studio.run_unchecked(assembled(mirror), drawing, 10_000)
+  fenced = studio.run(rewriter.rewrite(assembled(mirror)).code, drawing, 10_000)
+  expect raw.stop == :halted and raw.canvas() == "\\a)\n\ncb>".bytes
+  expect fenced.stop == :halted and fenced.canvas() == raw.canvas()
+}
+
+test "rain falls on the open drawing, until its masks move it to the canvas" {
+  drawing = List.filled(20, u8(' '))
+  raw = studio.run_unchecked(assembled(rain), drawing, 10_000)
+  fenced = studio.run(rewriter.rewrite(assembled(rain)).code, drawing, 10_000)
+  expect raw.machine.memory.drawing.has(',')
+  expect fenced.machine.memory.drawing == drawing
+  expect fenced.canvas() == raw.machine.memory.drawing
+}
