@@ -119,6 +119,16 @@ pub inline fn decode(bytes: [u8]) -> Instruction? {
   }
 }
 
+// An instruction is decoded from its own bytes alone, wherever the bytes after it end.
+pub proof fn decoding_is_local(bytes: [u8], end: Int) {
+  require 0 <= end <= bytes.size
+
+  claim if decode(bytes[..end]) is some(instruction) { decode(bytes) == instruction }
+  claim if decode(bytes) is some(instruction) and instruction.size() <= end {
+    decode(bytes[..end]) == instruction
+  }
+}
+
 fn pair_at(bytes: [u8], at: Int) -> (Register, Register)? {
   byte = Int(try bytes.get(at))
   (byte / 16, byte % 16)
@@ -131,6 +141,9 @@ fn single_at(bytes: [u8], at: Int) -> Register? {
 
 // Appends the instruction's bytes.
 pub fn encode(edit code: List<u8>, instruction: Instruction) {
+  claim code.size == old code.size + instruction.size(), code[..old code.size] == old code
+  claim decode(code[old code.size..]) == instruction
+
   match instruction {
     :trap => code.push(0x00)
     :halt => code.push(0x01)
