@@ -69,6 +69,10 @@ fn verify(plugin: cli.File) {
 
 // Prints the plugin's result. The open drawing is a copy in memory, and its file is never written.
 fn run(plugin: cli.File, drawing_file: cli.File, options: RunOptions) {
+  claim before studio.run_unchecked(running, _, _) {
+    options.unchecked or verifier.is_fenced(running)
+  }
+
   code = read_plugin(plugin)
   drawing = read_at_most(drawing_file, studio.max_drawing_size)
   max_steps: Int = options.max_steps else Int.max_value()

@@ -5,6 +5,7 @@
 // start of the plugin's data, and what's in it when the plugin halts is the plugin's result.
 import ./layout
 import ./machine { Machine, Memory, Registers, Stop }
+import ./safety
 import ./verifier
 
 // The canvas takes at most half of the data, which leaves the rest for tables and a stack.
@@ -17,12 +18,24 @@ pub data Outcome { stop: Stop?, steps: Int, machine: Machine }
 
 // Runs the plugin if the verifier accepts it.
 pub fn run(code: [u8], drawing: Drawing, max_steps: Int) -> Outcome fails verifier.Rejection {
+  claim succeeds == verifier.is_fenced(code)
+  claim if succeeds { did_no_harm(result, drawing) }
+
   verifier.verify(code)
   run_unchecked(code, drawing, max_steps)
 }
 
 // Runs any code at all, to show what the fence is for.
 pub fn run_unchecked(code: [u8], drawing: Drawing, max_steps: Int) -> Outcome {
+  claim if verifier.is_fenced(code) { did_no_harm(result, drawing) }
+  claim before Memory.store(_, address, width, _) {
+    if verifier.is_fenced(code) { safety.is_in_region(address, width.size) }
+  }
+
+  claim before step(next, _) {
+    if verifier.is_fenced(code) { safety.is_confined(code, next.pc, next.registers) }
+  }
+
   var plugin_data = List.filled(layout.data_size, u8(0))
   plugin_data[..drawing.size].copy_from(drawing)
   var machine = Machine {
@@ -31,13 +44,57 @@ pub fn run_unchecked(code: [u8], drawing: Drawing, max_steps: Int) -> Outcome {
     memory: Memory { plugin_data, drawing },
   }
 
+  proof safety.entries_are_on_track(code, machine.pc, machine.registers)
   var steps = 0
   while steps < max_steps {
+    invariant if verifier.is_fenced(code) {
+      safety.is_on_track(code, machine.pc, machine.registers) and machine.memory.drawing == drawing
+    }
+
+    prove if verifier.is_fenced(code) {
+      safety.is_confined(code, machine.pc, machine.registers)
+    } by {
+      safety.on_track_is_confined(code, machine.pc, machine.registers)
+    }
+
     steps += 1
-    if machine.step(code) is some(stop) { return Outcome { stop, steps, machine } }
+    if step(edit machine, code) is some(stop) { return Outcome { stop, steps, machine } }
   }
 
   Outcome { stop: none, steps, machine }
+}
+
+inline fn step(edit machine: Machine, code: [u8]) -> Stop? {
+  spec was_on_track =
+    verifier.is_fenced(code) and safety.is_on_track(code, old machine.pc, old machine.registers)
+  claim if was_on_track { safety.is_on_track(code, machine.pc, machine.registers) }
+  claim if was_on_track {
+    machine.memory.drawing == old machine.memory.drawing and is_harmless_stop(result)
+  }
+
+  prove if was_on_track { safety.is_confined(code, machine.pc, machine.registers) } by {
+    safety.on_track_is_confined(code, machine.pc, machine.registers)
+  }
+
+  spec before = machine
+  stop = machine.step(code)
+  prove if was_on_track { safety.is_on_track(code, machine.pc, machine.registers) } by {
+    safety.stays_on_track(code, before.pc, before.registers, machine.pc, machine.registers)
+  }
+
+  stop
+}
+
+spec fn did_no_harm(outcome: Outcome, drawing: [u8]) -> Bool {
+  outcome.machine.memory.drawing == drawing and is_harmless_stop(outcome.stop)
+}
+
+spec fn is_harmless_stop(stop: Stop?) -> Bool {
+  match stop {
+    some(:left_code_space | :bad_instruction) => false
+    some(:bad_store(address)) => safety.is_in_region(address, 1)
+    else => true
+  }
 }
 
 fn first_registers(drawing: Drawing) -> Registers {
