@@ -3,6 +3,7 @@
 // It's cruder than the verifier's own analysis, and mustn't ever know more.
 import ./isa { Access, Instruction, Register }
 import ./layout
+import ./verifier { Facts, Known, is_pinned }
 
 pub type Kind =
   | unknown
@@ -99,4 +100,44 @@ table combined(register: Kind, constant: Kind) -> Kind {
   :data_offset or :entry_offset | :data_address => :data_address
   :entry_offset                 | :entry        => :entry
   _                             | _             => :unknown
+}
+
+// The rest of this file relates the hints to the verifier's facts, for the proofs alone.
+
+pub spec fn Hints.are_implied_by(self, facts: Facts) -> Bool {
+  every register in 0..16 { is_implied_by(@kinds[register], facts[register]) }
+}
+
+spec fn is_implied_by(kind: Kind, known: Known) -> Bool {
+  match kind {
+    :unknown => true
+    :data_offset => is_pinned(known, 0, layout.data_mask)
+    :entry_offset => is_pinned(known, 0, layout.entry_mask)
+    :data_address => is_pinned(known, layout.data_start, layout.data_mask)
+    :entry => is_pinned(known, layout.code_start, layout.entry_mask)
+  }
+}
+
+// Whether the instruction is safe with no further mask.
+pub spec fn Hints.allow(self, instruction: Instruction) -> Bool {
+  match instruction {
+    :store(access, _) => @kinds[access.base] is :data_address
+    :jump_via(register) | :call_via(register) => @kinds[register] is :entry
+    :jump(target) | :call(target) | :branch(_, _, _, target) => layout.is_entry(target)
+    else => true
+  }
+}
+
+pub fn Hints.followed(self, instruction: Instruction) -> Hints {
+  var next = self
+  next.follow(instruction)
+  next
+}
+
+// The verifier allows whatever the hints do, and still knows as much as they do afterward.
+pub proof fn verifier_keeps_up(hints: Hints, facts: Facts, instruction: Instruction) {
+  require hints.are_implied_by(facts)
+
+  claim if hints.allow(instruction) { verifier.objection(facts, instruction) is none }
+  claim hints.followed(instruction).are_implied_by(verifier.learned(facts, instruction))
 }

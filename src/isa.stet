@@ -69,6 +69,15 @@ pub fn Instruction.size(self) -> Int {
   }
 }
 
+// The place in the code that the instruction names, if any.
+pub fn Instruction.target(self) -> u32? {
+  match self {
+    :address(_, target) | :branch(_, _, _, target) | :jump(target) | :call(target) => target
+    :trap | :halt | :pad(_) | :move(..) | :set(..) | :compute(..) | :compute_with(..) => none
+    :load(..) | :store(..) | :jump_via(_) | :call_via(_) => none
+  }
+}
+
 // Returns the instruction that the bytes start with, or none if it's unknown or cut short.
 pub inline fn decode(bytes: [u8]) -> Instruction? {
   claim if result is some(instruction) { instruction.size() <= bytes.size }

@@ -82,7 +82,7 @@ test "any instructions with proper targets are rewritten, and accepted" (
 
   var code = List<u8>()
   for instruction in usable {
-    aim = u32(layout.code_start + starts[Int(target_of(instruction) else 0) % starts.size])
+    aim = u32(layout.code_start + starts[Int(instruction.target() else 0) % starts.size])
     isa.encode(edit code, match instruction {
       :address(to, _) => :address(to, aim)
       :branch(condition, left, right, _) => :branch(condition, left, right, aim)

@@ -114,7 +114,7 @@ fn is_data_address(known: Known) -> Bool { is_pinned(known, layout.data_start, l
 fn is_entry(known: Known) -> Bool { is_pinned(known, layout.code_start, layout.entry_mask) }
 
 // Whether every bit but the `free` ones is known, and is the same as in `start`.
-fn is_pinned(known: Known, start: u32, free: u32) -> Bool {
+pub fn is_pinned(known: Known, start: u32, free: u32) -> Bool {
   (known.mask | free) == 0xffff_ffff and (known.value & ~free) == start
 }
 
