@@ -44,7 +44,9 @@ pub fn run_unchecked(code: [u8], drawing: Drawing, max_steps: Int) -> Outcome {
     memory: Memory { plugin_data, drawing },
   }
 
+  // The plugin starts at an entry, where nothing is assumed of the registers.
   proof safety.entries_are_on_track(code, machine.pc, machine.registers)
+
   var steps = 0
   while steps < max_steps {
     invariant if verifier.is_fenced(code) {
@@ -64,6 +66,7 @@ pub fn run_unchecked(code: [u8], drawing: Drawing, max_steps: Int) -> Outcome {
   Outcome { stop: none, steps, machine }
 }
 
+// The machine's own step, with the proof that it keeps accepted code on track.
 inline fn step(edit machine: Machine, code: [u8]) -> Stop? {
   spec was_on_track =
     verifier.is_fenced(code) and safety.is_on_track(code, old machine.pc, old machine.registers)
@@ -89,6 +92,7 @@ spec fn did_no_harm(outcome: Outcome, drawing: [u8]) -> Bool {
   outcome.machine.memory.drawing == drawing and is_harmless_stop(outcome.stop)
 }
 
+// An accepted plugin may still trap, load from nowhere, or store into a guard strip.
 spec fn is_harmless_stop(stop: Stop?) -> Bool {
   match stop {
     some(:left_code_space | :bad_instruction) => false
