@@ -1,3 +1,4 @@
+import random
 import ./assembler
 import ./random_plugins
 import ./studio
@@ -121,4 +122,18 @@ test "faulty plugins overwrite the drawing until they're rewritten" {
   }
 
   expect harmful >= 10
+}
+
+// A hostile author needn't use the rewriter, but its output is the best place to look for a hole.
+test "rewritten code with a changed byte is rejected, or still does no harm" (seed: u32) {
+  drawing = List.filled(64, u8(0xaa))
+  code = rewritten(random_plugins.source(seed, is_faulty: true))
+  var rng = random.new(seed)
+  for _ in 0..10 {
+    var changed = copy code
+    changed[rng.below(code.size)] ^= u8(1) << rng.below(8)
+    outcome = studio.run(changed, drawing, 2000) catch _ { continue }
+    expect outcome.machine.memory.drawing == drawing
+    expect outcome.stop is not some(:left_code_space | :bad_instruction)
+  }
 }

@@ -18,11 +18,23 @@ expect_text() {
   grep -qF -- "$2" "$1" || { echo "expected '$2' in $1, but got: $(cat "$1")"; exit 1; }
 }
 
-printf 'halt\n' > halt.s
-expect_exit 0 "$PROGRAM" assemble halt.s -o halt
-printf '\001' | cmp - halt
+# This plugin writes a "!" over the start of the open drawing.
+printf 'set r3, 33\nstore8 [r0], r3\nhalt\n' > faulty.s
+printf 'ink\n' > drawing
+expect_exit 0 "$PROGRAM" assemble faulty.s -o faulty
 
-expect_exit 2 "$PROGRAM" assemble missing -o halt
+expect_exit 1 "$PROGRAM" run --unchecked faulty drawing
+expect_text err 'overwrote 1 byte of the open drawing'
+
+expect_exit 1 "$PROGRAM" run faulty drawing
+expect_text err 'rejected at'
+
+expect_exit 0 "$PROGRAM" rewrite faulty -o fenced
+expect_exit 0 "$PROGRAM" verify fenced
+expect_exit 0 "$PROGRAM" run fenced drawing
+printf '!nk\n' | cmp - out
+
+expect_exit 2 "$PROGRAM" assemble missing -o unused
 expect_text err 'no such file or folder'
 
 expect_exit 0 "$PROGRAM" --help
