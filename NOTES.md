@@ -11,3 +11,12 @@
 4. The verifier decides from the plugin's bytes alone, in one pass, and trusts nothing of the rewriter's.
 5. The verifier accepts everything that the rewriter produces.
 6. A plugin that behaved itself gives the same result after it's rewritten.
+
+## Other rules
+- A plugin behaves if its stores stay in its data, and it jumps only to addresses that it got from `address` or a call. Rewriting moves code, so a plugin that computes with a code address, or writes one in a `set`, is still confined but may go elsewhere.
+- The rewriter refuses code that has bytes that aren't instructions, names r15, has a target that's neither one of its instructions nor its end, or would outgrow the code space. So it refuses its own output if that has masks. It drops a plugin's own `pad`s.
+- The verifier checks every byte, even one that can't be reached, apart from a `pad`'s filling. It wants whole bundles, and accepts an empty plugin. It reports only the first fault.
+- A plugin has at most 16,777,184 bytes, so the last bundle of the code space is never filled. Running into the unfilled part is a trap.
+- A store into a guard strip, or a load from where nothing is mapped, stops the plugin.
+- `run` prints nothing unless the plugin halts with the drawing intact, and never writes the drawing's file. It has no limit on steps unless it's given one.
+- `--out` may not name the command's input.
