@@ -37,7 +37,7 @@ fn work(edit rng: Rng) -> Text {
   other_pointer = "r{rng.between(6, 8)}"
   bits = if rng.chance(0.5) { 8 } else { 32 }
   operation = Operation.all[rng.below(Operation.all.size)].mnemonic
-  match rng.below(20) {
+  match rng.below(24) {
     0 => "set {number}, {rng.below(1 << 32)}"
     1 => "add {number}, {other_number}, {rng.below(1 << 32)}"
     2 => "{operation} {number}, {number}, {other_number}"
@@ -51,6 +51,17 @@ fn work(edit rng: Rng) -> Text {
     10 => "set r12, 0x1ffffff0\nstore{bits} [r12+{rng.between(16, 24)}], {number}"
     11 => "pad {rng.between(1, 31)}"
     12..=15 => "store{bits} {access(edit rng, "r6")}, {number}"
+    16..=19 => {
+      // Two stores that fit in one bundle, so the second may share a mask across the change.
+      change = match rng.below(4) {
+        0 => "add {pointer}, {other_pointer}, {rng.between(-8, 8)}"
+        1 => "sub {pointer}, {other_pointer}, {rng.between(-8, 8)}"
+        2 => "move {pointer}, {other_pointer}"
+        else => "xor {pointer}, {pointer}, 4"
+      }
+
+      "store8 [{pointer}], r10\n{change}\nstore{bits} {access(edit rng, pointer)}, {number}"
+    }
     else => "store{bits} {access(edit rng, pointer)}, {number}"
   }
 }
