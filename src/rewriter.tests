@@ -58,16 +58,81 @@ test "code that can't be rewritten is refused" {
   ) fails Refusal { offset: 1, reason: :bad_target }
 }
 
-test "the scratch register is refused wherever it's named" {
-  source = each(
-    "set r15, 1",
-    "move r1, r15",
-    "add r1, r2, r15",
-    "load8 r1, [r15]",
-    "store8 [r1], r15",
-    "call r15",
+// Every operand of every instruction that has a register, as `#`.
+const register_operands = [
+  "set #, 1",
+  "address #, end",
+  "move #, r1",
+  "move r1, #",
+  "add #, r1, r2",
+  "add r1, #, r2",
+  "add r1, r2, #",
+  "add #, r1, 1",
+  "add r1, #, 1",
+  "load8 #, [r1]",
+  "load8 r1, [#]",
+  "store8 [#], r1",
+  "store8 [r1], #",
+  "beq #, r1, end",
+  "beq r1, #, end",
+  "jump #",
+  "call #",
+]
+
+test "the scratch register is refused wherever it's named, and no other is" {
+  source = "{each(register_operands)}\nend: halt"
+  expect rewritten(source.replace("#", "r15")) fails Refusal { offset: 0, reason: :uses_scratch }
+  for register in 0..15 {
+    expect rewritten(source.replace("#", "r{register}")) succeeds
+  }
+}
+
+// The jump starts a new bundle, in which nothing is known of r2. So the first store is masked, and
+// the second can share that mask.
+fn two_stores(first_base: u32, change: Str) -> Text {
+  "set r2, {first_base}\njump go\ngo: store8 [r2], r3\n{change}\nstore8 [r2], r3\nhalt"
+}
+
+test "a store follows its base when a register is added to it" {
+  source = "set r3, 33\nset r4, 2\n{two_stores(layout.data_start, "add r2, r2, r4")}"
+  expect studio.run(rewritten(source), copy "abcd".bytes, 100).canvas() == "!b!d".bytes
+}
+
+test "a store follows its base, whatever has changed it" {
+  // Each change moves the base to another address in the data.
+  change = each(
+    "add r2, r2, 6",
+    "sub r2, r2, 6",
+    "mul r2, r2, 0x101",
+    "and r2, r2, 0xffffffef",
+    "or r2, r2, 6",
+    "xor r2, r2, 6",
+    "add r2, r5, 6",
+    "sub r2, r5, 6",
+    "add r2, r2, r4",
+    "sub r2, r2, r4",
+    "xor r2, r4, r2",
+    "move r2, r5",
+    "set r2, 0x20000006",
+    "load32 r2, [r13-4]",
   )
-  expect rewritten(source) fails Refusal { offset: 0, reason: :uses_scratch }
+
+  setup = "set r3, 33\nset r4, 6\nset r5, 0x20000020\nstore32 [r13-4], r5\n"
+  expect_same_result(assembler.assemble(setup + two_stores(0x2000_0010, change)))
+}
+
+// No shift takes one address in the data to another, so this looks at the masks.
+test "a mask isn't shared across a shift of its base" {
+  source = two_stores(layout.data_start, "{each("shl", "shr")} r2, r2, {each("1", "r4")}")
+  expect rewrite(assembler.assemble(source)).masks == MaskCounts { added: 2, omitted: 0 }
+}
+
+// Expects the plugin to halt, and to leave the same memory whether or not it's been rewritten.
+fn expect_same_result(code: [u8]) {
+  before = studio.run_unchecked(code, [], 100)
+  after = studio.run(rewrite(code).code, [], 100)
+  expect before.stop == :halted and after.stop == :halted
+  expect after.machine.memory == before.machine.memory
 }
 
 test "any bytes are refused, or rewritten to code that's accepted" (code: List<u8>) {
