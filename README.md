@@ -19,7 +19,7 @@ examples/mirror.s is a sound one, with calls, a stack and a table. `run --max-st
 
 ## The machine
 
-It has sixteen 32-bit registers and no memory protection. A plugin's file is just its code, and src/isa.stet has the encoding.
+It has sixteen 32-bit registers and no memory protection. A plugin's file is just its code, and src/core/isa.stet has the encoding.
 
 | Address | What's there |
 |-|-|
@@ -49,7 +49,7 @@ Code is packed into aligned bundles of 32 bytes, and every jump lands on the sta
     store8 [r15], r2          ; was store8 [r1], r2
     store8 [r15+1], r3        ; was store8 [r1+1], r3, and shares the mask
 
-The rewriter leaves a mask out if, within the bundle, the address is a safe constant, the plugin has masked it itself, or it's a constant distance from one that was just masked. The verifier (src/verifier.stet) uses none of the rewriter's code. It tracks which bits of each register are known, and forgets them at each bundle's start. It checks a full 16 MiB plugin in about 30 ms.
+The rewriter leaves a mask out if, within the bundle, the address is a safe constant, the plugin has masked it itself, or it's a constant distance from one that was just masked. The verifier (src/core/verifier.stet) uses none of the rewriter's code, and the compiler refuses an import from outside its folder. It tracks which bits of each register are known, and forgets them at each bundle's start. It checks a full 16 MiB plugin in about 30 ms.
 
 ## What's proved
 

@@ -1,6 +1,6 @@
 // Turns assembly text into code. It adds no masks and no padding of its own.
-import ./isa { Access, Condition, Instruction, Operation, Register, Width }
-import ./layout
+import core/isa { Access, Condition, Instruction, Operation, Register, Width }
+import core/layout
 
 pub table Problem  | message: Str {
   unknown_mnemonic | "there's no such instruction"

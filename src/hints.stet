@@ -1,9 +1,9 @@
 // What the rewriter has worked out about the registers since the current bundle began, which lets
 // it leave masks out. The verifier forgets everything at a bundle's start, so this has to as well.
 // It's cruder than the verifier's own analysis, and mustn't ever know more.
-import ./isa { Access, Instruction, Register }
-import ./layout
-import ./verifier { Facts, Known, is_pinned }
+import core/isa { Access, Instruction, Register }
+import core/layout
+import core/verifier { Facts, Known, is_pinned }
 
 pub type Kind =
   | unknown

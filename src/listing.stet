@@ -1,6 +1,6 @@
 // Shows code as text that the assembler reads.
-import ./isa { Access, Instruction }
-import ./layout
+import core/isa { Access, Instruction }
+import core/layout
 
 const comment_column = 36
 

@@ -1,7 +1,7 @@
 // Runs the invented machine's code. It protects nothing: a store to the drawing overwrites it, and
 // a jump may land on any byte. It knows nothing of masks, bundles or the verifier.
-import ./isa { Access, Condition, Instruction, Operation, Width }
-import ./layout
+import core/isa { Access, Condition, Instruction, Operation, Width }
+import core/layout
 
 pub type Registers = [u32; 16]
 

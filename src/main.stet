@@ -1,12 +1,12 @@
 // The `fence` command. Only this module reads files or prints.
 import cli
 import io
+import core/layout
+import core/verifier
 import ./assembler
-import ./layout
 import ./listing
 import ./rewriter
 import ./studio
-import ./verifier
 
 // Confines a plugin's stores and jumps to its own region.
 type Command =

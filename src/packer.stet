@@ -3,10 +3,10 @@
 // An address is masked in the scratch register, so the plugin's own registers keep their values.
 // A store's offset is added before the mask, since a base may point outside the data even though
 // the store lands inside, as a stack pointer does at first.
+import core/isa { Access, Instruction, Register }
+import core/layout { bundle_size }
+import core/verifier { facts_after, no_facts }
 import ./hints { Hints, scratch }
-import ./isa { Access, Instruction, Register }
-import ./layout { bundle_size }
-import ./verifier { facts_after, no_facts }
 
 const arithmetic_size = 6
 const mask_size = 2 * arithmetic_size

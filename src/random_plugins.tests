@@ -4,7 +4,7 @@
 // a code address, r10 counts the passes of the main loop, r11 is 0, and r12 is a base that's
 // outside the data. One that's faulty also stores and jumps through its numbers.
 import random { Rng }
-import ./isa { Condition, Operation }
+import core/isa { Condition, Operation }
 
 const blocks = 12
 

@@ -2,11 +2,11 @@
 //
 // Each place that the plugin names as a target moves to the start of a bundle, and the targets are
 // changed to match. The packer does the rest.
+import core/isa { Instruction, Register }
+import core/layout { bundle_size }
+import core/verifier
 import ./hints
-import ./isa { Instruction, Register }
-import ./layout { bundle_size }
 import ./packer { MaskCounts, Packer }
-import ./verifier
 
 pub table Reason  | message: Str {
   bad_instruction | "this isn't an instruction"

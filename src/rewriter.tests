@@ -1,8 +1,8 @@
 import random
+import core/verifier
 import ./assembler
 import ./random_plugins
 import ./studio
-import ./verifier
 
 fn rewritten(source: Str) -> List<u8> { rewrite(assembler.assemble(source)).code }
 

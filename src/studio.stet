@@ -3,10 +3,10 @@
 // The plugin starts at its first byte. r0 points to the drawing, r1 has its size, r2 points to the
 // canvas, and r13 to the end of the data, for a stack. The canvas is a copy of the drawing at the
 // start of the plugin's data, and what's in it when the plugin halts is the plugin's result.
-import ./layout
+import core/layout
+import core/verifier
 import ./machine { Machine, Memory, Registers, Stop }
 import ./safety
-import ./verifier
 
 // The canvas takes at most half of the data, which leaves the rest for tables and a stack.
 pub const max_drawing_size = layout.data_size / 2

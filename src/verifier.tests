@@ -1,3 +1,6 @@
+// These tests are outside src/core, since nothing in there can import the assembler.
+import core/layout { bundle_size }
+import core/verifier { Reason, Rejection, verify }
 import ./assembler
 
 const data_mask = "and r1, r2, 0xffffff\nor r1, r1, 0x20000000"

@@ -3,6 +3,7 @@
 // An instruction is an opcode byte, then its registers, two to a byte with the first in the high
 // half, and then a little-endian number. A half that isn't used has to be 0. Instructions differ in
 // size, so a jump into the middle of one finds others that nobody wrote.
+pub module
 must not panic
 
 pub type Register = Int where 0 <= it <= 15

@@ -9,6 +9,7 @@
 // A plugin's region for stores is its data and the two guard strips. The strips hold nothing, and
 // are wider than any store's offset. So a store is safe whenever its base register points into the
 // data, and neighboring stores can share one mask.
+pub module
 
 pub const bundle_size = 32
 

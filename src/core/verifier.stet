@@ -3,6 +3,7 @@
 // Each bundle is checked by itself, starting with nothing known about any register. Every jump has
 // to land on the start of a bundle. So a store or an indirect jump can only be reached through the
 // instructions before it in its bundle, and those have to pin down enough bits of its address.
+pub module
 must not panic
 
 import ./isa { Instruction }
@@ -28,7 +29,7 @@ pub type Facts = [Known; 16]
 const unknown = Known { mask: 0, value: 0 }
 pub const no_facts: Facts = [unknown; 16]
 
-pub fn verify(code: [u8]) {
+pub fn verify(code: [u8]) fails Rejection {
   claim succeeds == is_fenced(code)
   claim terminates
   claim never allocates
