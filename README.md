@@ -62,7 +62,7 @@ These hold for any bytes that the verifier accepts, whoever made them, as src/ma
 And these hold of the tools.
 
 - The verifier accepts everything that the rewriter produces.
-- The verifier's answer depends on the bytes alone. It always ends, and never panics or allocates.
+- The verifier's answer depends on the bytes alone. It takes each bundle once and in order, does at most 33 steps of work for each, and never panics or allocates.
 - `run` only runs code that the verifier accepts, unless it's given `--unchecked`.
 - Decoding an instruction undoes encoding it.
 

@@ -6,6 +6,7 @@
 pub module
 must not panic
 
+import cost
 import ./isa { Instruction }
 import ./layout { bundle_size }
 
@@ -34,6 +35,11 @@ pub fn verify(code: [u8]) fails Rejection {
   claim terminates
   claim never allocates
 
+  // It makes one pass. It takes the bundles in order, each once, and decodes nothing outside them.
+  claim before verify_bundle(_, start) { start == verify_bundle.calls.size * bundle_size }
+  claim never uses isa.decode except [verify_bundle]
+  claim cost.steps() <= code.size / bundle_size * (bundle_size + 1)
+
   if code.size > layout.max_code_size {
     fail Rejection { offset: layout.max_code_size, reason: :too_large }
   }
@@ -49,6 +55,10 @@ fn verify_bundle(code: [u8], start: Size) {
   require start + bundle_size <= code.size
 
   claim succeeds == passes(code[start..start + bundle_size])
+
+  // A bundle of one-byte instructions meets these limits exactly, so there's no room to go back.
+  claim cost.steps() <= bundle_size
+  claim if succeeds { isa.decode.calls.size <= bundle_size }
 
   end = start + bundle_size
   var facts = no_facts, at = start
