@@ -6,6 +6,7 @@ import core/isa { Instruction, Register }
 import core/layout { bundle_size }
 import core/verifier
 import ./hints
+import ./original { is_start }
 import ./packer { MaskCounts, Packer }
 
 pub table Reason  | message: Str {
@@ -29,7 +30,13 @@ type Bundle = Int where 0 <= it <= layout.max_code_size / bundle_size
 type Moves = Map<u32, Bundle>
 
 pub fn rewrite(code: [u8]) -> Rewritten fails Refusal {
-  claim if succeeds { verifier.is_fenced(result.code) }
+  claim if succeeds {
+    original.is_well_formed(code) and verifier.is_fenced(result.code)
+  }
+
+  claim if fails refusal { is_justified(refusal, code) }
+  claim never panics
+  claim terminates
 
   if code.size > layout.max_code_size {
     fail Refusal { offset: layout.max_code_size, reason: :too_large }
@@ -46,9 +53,19 @@ pub fn rewrite(code: [u8]) -> Rewritten fails Refusal {
 }
 
 // Returns a place for each byte, and one for the end, where running on or jumping finds a trap.
-fn find_instructions(code: [u8]) -> List<Place> {
+fn find_instructions(code: [u8]) -> List<Place> fails Refusal {
+  proved require code.size <= layout.max_code_size
+  claim if succeeds { is_readable(code, code.size) and marks(result, code, 0) }
+  claim if fails refusal { is_justified(refusal, code) }
+
   var places = List.filled(code.size + 1, Place.inside), at = 0
   while at < code.size {
+    invariant is_start(code, at) and is_readable(code, at) and places.size == code.size + 1
+    invariant every offset, place in places {
+      place == if offset < at and is_start(code, offset) { Place.instruction } else { :inside }
+    }
+
+    proof original.next_start(code, at)
     instruction = isa.decode(code[at..]) else fail Refusal { offset: at, reason: :bad_instruction }
     if names_register(instruction, hints.scratch) {
       fail Refusal { offset: at, reason: :uses_scratch }
@@ -62,9 +79,24 @@ fn find_instructions(code: [u8]) -> List<Place> {
   places
 }
 
-fn mark_landings(code: [u8], edit places: [Place]) -> Moves {
+fn mark_landings(code: [u8], edit places: [Place]) -> Moves fails Refusal {
+  proved require code.size <= layout.max_code_size, is_readable(code, code.size)
+  proved require marks(places, code, 0)
+  claim if succeeds {
+    original.is_well_formed(code) and marks(places, code, code.size) and lists(result, places)
+  }
+
+  claim if fails refusal { is_justified(refusal, code) }
+
   var moves: Moves = Map(), at = 0
   while at < code.size {
+    invariant is_start(code, at) and marks(places, code, at)
+    invariant lists(moves, places) and moves.size <= at
+    invariant every from in 0..at {
+      not (is_start(code, from) and original.has_bad_target(code, from))
+    }
+
+    proof original.next_start(code, at)
     instruction = instruction_at(code, at)
     if instruction.target() is some(target) {
       offset = Int(target) - layout.code_start
@@ -82,15 +114,25 @@ fn mark_landings(code: [u8], edit places: [Place]) -> Moves {
   moves
 }
 
-fn pack(code: [u8], places: [Place], edit moves: Moves) -> Packer {
+fn pack(code: [u8], places: [Place], edit moves: Moves) -> Packer fails Refusal {
+  proved require code.size <= layout.max_code_size, original.is_well_formed(code)
+  proved require marks(places, code, code.size), lists(moves, places)
+  claim lists(moves, places)
+  claim if fails refusal { is_justified(refusal, code) }
   claim if succeeds {
     result.code.size <= layout.max_code_size and result.code.size % bundle_size == 0
   }
 
   var packed = Packer.new(), at = 0
   loop {
+    invariant is_start(code, at) and lists(moves, places)
+    invariant packed.code.size <= original.count_before(code, at) * bundle_size
+    invariant packed.code.size <= layout.code_space
+    decreases code.size - at
+
     is_landing = places[at] is :landing
     if is_landing or at == code.size { packed.finish_bundle() }
+    proof original.count_grows(code, at)
     if packed.code.size > layout.max_code_size { fail Refusal { offset: at, reason: :too_large } }
     if is_landing {
       moves[u32(layout.code_start + at)] = packed.code.size / bundle_size
@@ -98,13 +140,20 @@ fn pack(code: [u8], places: [Place], edit moves: Moves) -> Packer {
 
     if at == code.size { return packed }
 
+    proof original.next_start(code, at)
     instruction = instruction_at(code, at)
+    prove if instruction.target() is some(target) {
+      original.is_landing(code, target - layout.code_start) and moves.has(target)
+    }
+
     packed.add(retargeted(instruction, moves))
     at += instruction.size()
   }
 }
 
 inline fn instruction_at(code: [u8], at: Size) -> Instruction {
+  claim result == original.instruction_at(code, at)
+
   isa.decode(code[at..]) else panic("find_instructions has decoded all of the code")
 }
 
@@ -124,11 +173,50 @@ fn moved(target: u32, moves: Moves) -> u32 {
 }
 
 fn names_register(instruction: Instruction, register: Register) -> Bool {
+  claim result == original.operands(instruction).has(register)
+
   match instruction {
     :trap | :halt | :pad(_) | :jump(_) | :call(_) => false
     :set(a, _) | :address(a, _) | :jump_via(a) | :call_via(a) => a == register
     :move(a, b) | :compute_with(_, a, b, _) | :branch(_, a, b, _) => a == register or b == register
     :load(a, access) | :store(access, a) => a == register or access.base == register
     :compute(_, a, b, c) => a == register or b == register or c == register
+  }
+}
+
+// The rest of this file is for the claims alone.
+
+// What the refusal says of the code is true.
+spec fn is_justified(refusal: Refusal, code: [u8]) -> Bool {
+  at = refusal.offset
+  match refusal.reason {
+    :bad_instruction => is_start(code, at) and original.is_garbled(code, at)
+    :uses_scratch => is_start(code, at) and original.names_r15(code, at)
+    :bad_target => is_start(code, at) and original.has_bad_target(code, at)
+    // No instruction takes more than a bundle, with its mask and its padding.
+    :too_large => code.size > layout.max_code_size
+      or original.count_before(code, code.size) > layout.max_code_size / bundle_size
+  }
+}
+
+spec fn is_readable(code: [u8], end: Int) -> Bool {
+  every at in 0..end {
+    if is_start(code, at) {
+      not original.is_garbled(code, at) and not original.names_r15(code, at)
+    }
+  }
+}
+
+// The places are right, if only the instructions before `end` count as naming landings.
+spec fn marks(places: [Place], code: [u8], end: Int) -> Bool {
+  places.size == code.size + 1 and every at, place in places {
+    (place is not :inside) == is_start(code, at)
+      and (place is :landing) == original.is_named(code, at, end)
+  }
+}
+
+spec fn lists(moves: Moves, places: [Place]) -> Bool {
+  places.size <= layout.code_space and every at, place in places {
+    place is not :landing or moves.has(u32(layout.code_start + at))
   }
 }
