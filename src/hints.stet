@@ -4,6 +4,8 @@
 import core/isa { Access, Instruction, Register }
 import core/layout
 import core/verifier { Facts, Known, is_pinned }
+import ./machine { Machine, Registers, address_of }
+import ./original
 
 pub type Kind =
   | unknown
@@ -102,7 +104,8 @@ table combined(register: Kind, constant: Kind) -> Kind {
   _                             | _             => :unknown
 }
 
-// The rest of this file relates the hints to the verifier's facts, for the proofs alone.
+// The rest of this file relates the hints to the verifier's facts and to the machine, for the
+// proofs alone.
 
 pub spec fn Hints.are_implied_by(self, facts: Facts) -> Bool {
   every register in 0..16 { is_implied_by(@kinds[register], facts[register]) }
@@ -140,4 +143,28 @@ pub proof fn verifier_keeps_up(hints: Hints, facts: Facts, instruction: Instruct
 
   claim if hints.allow(instruction) { verifier.objection(facts, instruction) is none }
   claim hints.followed(instruction).are_implied_by(verifier.learned(facts, instruction))
+}
+
+// The scratch register really does hold the origin's address. That's so from a store whose mask
+// changed nothing, since it was aimed at the data.
+pub spec fn Hints.hold(self, registers: Registers) -> Bool {
+  origin = @origin else return true
+  origin.base != scratch and registers[scratch] == registers[origin.base] +% origin.offset
+}
+
+// A store whose mask is shared or left out still reaches the bytes that the plugin meant.
+pub proof fn omitted_mask_is_redundant(hints: Hints, access: Access, registers: Registers) {
+  require hints.hold(registers)
+
+  claim if hints.safe_access(access) is some(safe) {
+    safe.width == access.width and address_of(safe, registers) == address_of(access, registers)
+  }
+}
+
+// The hints still hold after any instruction that a plugin may have.
+pub proof fn hints_keep_up(hints: Hints, before: Machine, instruction: Instruction) {
+  require hints.hold(before.registers), not original.operands(instruction).has(scratch)
+
+  spec after = machine.executed(before, instruction)
+  claim after.stop is not none or hints.followed(instruction).hold(after.machine.registers)
 }

@@ -23,8 +23,11 @@ pub inline fn Machine.step(edit self, code: [u8]) -> Stop? {
   if not (0 <= at < layout.code_space) { return :left_code_space }
   if at >= code.size { return :trapped }
   instruction = isa.decode(code[at..]) else return :bad_instruction
+  @execute(instruction)
+}
 
-  var next = @pc + u32(instruction.size())
+inline fn Machine.execute(edit self, instruction: Instruction) -> Stop? {
+  var next = @pc +% u32(instruction.size())
   match instruction {
     :trap => return :trapped
     :halt => return :halted
@@ -79,7 +82,7 @@ fn compare(condition: Condition, left: u32, right: u32) -> Bool {
   }
 }
 
-fn address_of(access: Access, registers: Registers) -> u32 {
+pub fn address_of(access: Access, registers: Registers) -> u32 {
   registers[access.base] +% u32.wrap(access.offset)
 }
 
@@ -116,4 +119,15 @@ fn write_at(edit bytes: [u8], at: Int, width: Width, value: u32) -> Bool {
   }
 
   true
+}
+
+// The rest of this file lets a claim run the machine.
+
+// The machine, and why it has stopped if it has.
+pub data State { machine: Machine, stop: Stop? }
+
+pub spec fn executed(before: Machine, instruction: Instruction) -> State {
+  var machine = before
+  stop = machine.execute(instruction)
+  State { machine, stop }
 }
