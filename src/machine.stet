@@ -131,3 +131,47 @@ pub spec fn executed(before: Machine, instruction: Instruction) -> State {
   stop = machine.execute(instruction)
   State { machine, stop }
 }
+
+pub spec fn running(machine: Machine) -> State { State { machine, stop: none } }
+
+pub spec fn stepped(code: [u8], before: Machine) -> State {
+  opaque
+
+  var machine = before
+  stop = machine.step(code)
+  State { machine, stop }
+}
+
+// Whether running the code takes the machine from one state to the other, in at most these steps.
+pub spec fn leads_to(code: [u8], from: State, to: State, steps: Int) -> Bool {
+  decreases max(steps, 0)
+
+  from == to
+    or steps > 0
+      and from.stop is none
+      and leads_to(code, stepped(code, from.machine), to, steps - 1)
+}
+
+pub proof fn leads_on(code: [u8], a: State, b: State, c: State, first: Int, second: Int) {
+  require first >= 0, second >= 0, leads_to(code, a, b, first), leads_to(code, b, c, second)
+  decreases first
+
+  claim leads_to(code, a, c, first + second)
+
+  if a == b {
+    spare_steps_are_harmless(code, b, c, second, first + second)
+  } else {
+    leads_on(code, stepped(code, a.machine), b, c, first - 1, second)
+  }
+}
+
+proof fn spare_steps_are_harmless(code: [u8], from: State, to: State, steps: Int, more: Int) {
+  require 0 <= steps <= more, leads_to(code, from, to, steps)
+  decreases steps
+
+  claim leads_to(code, from, to, more)
+
+  if from != to {
+    spare_steps_are_harmless(code, stepped(code, from.machine), to, steps - 1, more - 1)
+  }
+}
