@@ -62,7 +62,7 @@ These hold for any bytes that the verifier accepts, whoever made them, as src/ma
 And these hold of the tools.
 
 - The verifier accepts everything that the rewriter produces.
-- The rewriter always ends, and never panics. It refuses every plugin that has bytes that aren't instructions, names r15 or has a bad target, and points to such an instruction. It takes every other plugin of up to 524,287 instructions.
+- The rewriter always ends, and never panics. It refuses every plugin that has bytes that aren't instructions, names r15 or has a bad target, and points to such an instruction. It takes every other plugin that fits, both before and after it's packed as src/plan.stet describes. One of up to 524,287 instructions always fits.
 - The verifier's answer depends on the bytes alone. It takes each bundle once and in order, does at most 33 steps of work for each, and never panics or allocates.
 - `run` only runs code that the verifier accepts, unless it's given `--unchecked`.
 - Decoding an instruction undoes encoding it.
@@ -70,5 +70,5 @@ And these hold of the tools.
 ## What's only tested
 
 - That a plugin which behaves gives the same result after it's rewritten. This is compared on generated plugins.
-- Which masks the rewriter leaves out, and that it takes a longer plugin that fits.
+- Which masks the rewriter leaves out.
 - That the machine does what the tables above say, and the assembler, the listing and the messages.

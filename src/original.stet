@@ -89,15 +89,3 @@ pub proof fn next_start(code: [u8], at: Int) {
   claim every inside in at..end_of(code, at) { start_of(code, inside) == at }
   claim is_start(code, end_of(code, at))
 }
-
-pub proof fn count_grows(code: [u8], at: Int) {
-  require is_start(code, at)
-  decreases code.size - at
-
-  claim count_before(code, at) <= count_before(code, code.size)
-
-  if at < code.size {
-    next_start(code, at)
-    count_grows(code, end_of(code, at))
-  }
-}
