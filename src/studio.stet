@@ -36,13 +36,7 @@ pub fn run_unchecked(code: [u8], drawing: Drawing, max_steps: Int) -> Outcome {
     if verifier.is_fenced(code) { safety.is_confined(code, next.pc, next.registers) }
   }
 
-  var plugin_data = List.filled(layout.data_size, u8(0))
-  plugin_data[..drawing.size].copy_from(drawing)
-  var machine = Machine {
-    registers: first_registers(drawing),
-    pc: layout.code_start,
-    memory: Memory { plugin_data, drawing },
-  }
+  var machine = first_machine(drawing)
 
   // The plugin starts at an entry, where nothing is assumed of the registers.
   proof safety.entries_are_on_track(code, machine.pc, machine.registers)
@@ -98,6 +92,16 @@ spec fn is_harmless_stop(stop: Stop?) -> Bool {
     some(:left_code_space | :bad_instruction) => false
     some(:bad_store(address)) => safety.is_in_region(address, 1)
     else => true
+  }
+}
+
+pub fn first_machine(drawing: Drawing) -> Machine {
+  var plugin_data = List.filled(layout.data_size, u8(0))
+  plugin_data[..drawing.size].copy_from(drawing)
+  Machine {
+    registers: first_registers(drawing),
+    pc: layout.code_start,
+    memory: Memory { plugin_data, drawing },
   }
 }
 
