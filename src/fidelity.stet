@@ -1,0 +1,168 @@
+// Why a plugin that behaves gives the same result after it's rewritten. None of this is built into
+// the program.
+//
+// The plugin and its rewritten copy run side by side, and `are_in_step` is the invariant. For each
+// instruction that the plugin runs, the copy runs what the packer made of it.
+import core/isa { Instruction }
+import core/layout { code_start }
+import ./conduct { Marks }
+import ./hints
+import ./machine { Machine, State, executed, leads_to, running, stepped }
+import ./masking { at_offset }
+import ./matching { has_moved, memories_match, registers_match }
+import ./original { end_of, instruction_at, is_start }
+import ./translation { arrival_at, cursor_at, relocated }
+
+// The copy runs what stands for an instruction, and then any padding before a landing.
+pub const slowdown = masking.most_steps + 1
+
+spec fn is_rewriting(new: [u8], code: [u8]) -> Bool {
+  code.size <= layout.max_code_size
+    and new.size <= layout.max_code_size
+    and original.is_well_formed(code)
+    and translation.is_translation(new, code)
+}
+
+spec fn are_in_step(code: [u8], marks: Marks, raw: State, fenced: State) -> Bool {
+  if raw.stop != fenced.stop { return false }
+  if not memories_match(code, marks, raw.machine.memory, fenced.machine.memory) { return false }
+  if raw.stop is not none { return true }
+
+  at = raw.machine.pc - code_start
+  is_start(code, at)
+    and fenced.machine.pc == code_start + cursor_at(code, at).at
+    and cursor_at(code, at).hints.hold(fenced.machine.registers)
+    and registers_match(code, marks, raw.machine.registers, fenced.machine.registers)
+}
+
+// The marks after the plugin's next step, or none if that misbehaves.
+spec fn next_marks(code: [u8], marks: Marks, raw: Machine) -> Marks? {
+  instruction = instruction_at(code, raw.pc - code_start) else return marks
+  if not marks.allow(instruction, raw.registers) { return none }
+  matching.marks_after(marks, instruction, raw.registers)
+}
+
+// The copy's state once it has run what stands for the plugin's next instruction.
+spec fn after_group(new: [u8], code: [u8], raw: Machine, fenced: Machine) -> State {
+  at = raw.pc - code_start
+  match instruction_at(code, at) {
+    none => stepped(new, fenced)
+    some(:pad(_)) => running(fenced)
+    some(instruction) => masking.outcome(cursor_at(code, at), relocated(code, instruction), fenced)
+  }
+}
+
+// The same, once it has also run any padding after that.
+spec fn caught_up(new: [u8], code: [u8], raw: Machine, fenced: Machine) -> State {
+  state = after_group(new, code, raw, fenced)
+  if state.stop is not none { return state }
+  running(at_offset(state.machine, cursor_at(code, stepped(code, raw).machine.pc - code_start).at))
+}
+
+// The places that a plugin can get the address of are all entries in the copy.
+proof fn addresses_have_moved(new: [u8], code: [u8], at: Int, instruction: Instruction) {
+  require is_rewriting(new, code), is_start(code, at), instruction_at(code, at) == instruction
+
+  spec next = end_of(code, at)
+  claim is_start(code, next), cursor_at(code, next).at <= new.size
+  claim arrival_at(code, next) == cursor_at(code, at).after(relocated(code, instruction))
+  claim if instruction.target() is some(target) {
+    has_moved(code, target, translation.new_address(code, target))
+  }
+
+  claim if instruction is :call(_) | :call_via(_) {
+    arrival_at(code, next) == cursor_at(code, next)
+      and cursor_at(code, next).at % layout.bundle_size == 0
+  }
+
+  if instruction.target() is some(target) {
+    prove original.is_landing(code, target - code_start)
+    translation.cursor_is_inside(code, target - code_start)
+  }
+
+  original.next_start(code, at)
+  translation.cursor_is_inside(code, next)
+  translation.next_arrival(code, at, relocated(code, instruction))
+}
+
+proof fn group_keeps_up(
+  new: [u8],
+  code: [u8],
+  marks: Marks,
+  raw: Machine,
+  fenced: Machine,
+  instruction: Instruction,
+) {
+  require is_rewriting(new, code), are_in_step(code, marks, running(raw), running(fenced))
+  require instruction_at(code, raw.pc - code_start) == instruction,
+    marks.allow(instruction, raw.registers)
+
+  spec at = raw.pc - code_start
+  spec arrival = arrival_at(code, end_of(code, at))
+  spec later = matching.marks_after(marks, instruction, raw.registers)
+  spec a = executed(raw, instruction)
+  spec b = after_group(new, code, raw, fenced)
+  claim leads_to(new, running(fenced), b, masking.most_steps)
+  claim a.stop == b.stop and memories_match(code, later, a.machine.memory, b.machine.memory)
+  claim a.stop is not none or registers_match(code, later, a.machine.registers, b.machine.registers)
+  claim a.stop is not none
+    or has_moved(code, a.machine.pc, b.machine.pc)
+    or a.machine.pc == code_start + end_of(code, at)
+      and b.machine.pc == code_start + arrival.at
+      and arrival.hints.hold(b.machine.registers)
+
+  addresses_have_moved(new, code, at, instruction)
+  translation.cursor_advances(code, at)
+  if instruction is not :pad(_) {
+    moved = relocated(code, instruction)
+    prove translation.is_translated_at(new, code, at)
+    prove not original.operands(instruction).has(hints.scratch)
+    prove masking.is_well_aimed(moved, fenced.registers)
+    masking.packed_code_runs(new, cursor_at(code, at), moved, fenced)
+    masking.masks_change_nothing(cursor_at(code, at), moved, fenced)
+    matching.execution_matches(
+      code,
+      marks,
+      instruction,
+      raw,
+      at_offset(fenced, arrival.at - instruction.size()),
+    )
+  }
+}
+
+// Whenever the plugin takes a step that behaves, the copy can catch up with it.
+pub proof fn copy_keeps_up(
+  new: [u8],
+  code: [u8],
+  marks: Marks,
+  raw: Machine,
+  fenced: Machine,
+  later: Marks,
+) {
+  require is_rewriting(new, code), are_in_step(code, marks, running(raw), running(fenced))
+  require next_marks(code, marks, raw) == later
+
+  spec next = caught_up(new, code, raw, fenced)
+  claim are_in_step(code, later, stepped(code, raw), next)
+  claim leads_to(new, running(fenced), next, slowdown)
+
+  at = raw.pc - code_start
+  middle = after_group(new, code, raw, fenced)
+  if instruction_at(code, at) is some(instruction) {
+    masking.instruction_runs(code, at, instruction, raw)
+    addresses_have_moved(new, code, at, instruction)
+    group_keeps_up(new, code, marks, raw, fenced, instruction)
+    end = end_of(code, at)
+    if middle.stop is none
+        and not has_moved(code, stepped(code, raw).machine.pc, middle.machine.pc) {
+      prove translation.is_translated_at(new, code, end)
+      masking.padding_runs(new, arrival_at(code, end).at, cursor_at(code, end).at, middle.machine)
+    }
+
+    machine.leads_on(new, running(fenced), middle, next, masking.most_steps, 1)
+  } else {
+    prove at == code.size
+    unfold stepped(code, raw)
+    unfold stepped(new, fenced)
+  }
+}
