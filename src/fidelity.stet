@@ -7,14 +7,51 @@ import core/isa { Instruction }
 import core/layout { code_start }
 import ./conduct { Marks }
 import ./hints
-import ./machine { Machine, State, executed, leads_to, running, stepped }
+import ./machine { Machine, State, after_steps, executed, leads_to, running, stepped }
 import ./masking { at_offset }
 import ./matching { has_moved, memories_match, registers_match }
 import ./original { end_of, instruction_at, is_start }
+import ./rewriter
+import ./studio { Drawing }
 import ./translation { arrival_at, cursor_at, relocated }
 
 // The copy runs what stands for an instruction, and then any padding before a landing.
 pub const slowdown = masking.most_steps + 1
+
+// A plugin that behaves and stops is accepted once it's rewritten. It stops for the same reason,
+// with the same canvas, and takes at most `slowdown` times as many steps.
+pub proof fn rewriting_keeps_the_result(code: [u8], drawing: Drawing, steps: Int, limit: Int) {
+  require limit >= slowdown * steps, behaves(code, drawing, steps)
+
+  claim if rewriter.rewrite(code) returns new
+      and studio.run_unchecked(code, drawing, steps) returns before
+      and before.stop is not none {
+    studio.run(new.code, drawing, limit) returns after
+      and after.stop == before.stop
+      and after.canvas() == before.canvas()
+  }
+
+  if rewriter.rewrite(code) returns new {
+    start = running(studio.first_machine(drawing))
+    unfold arrival_at(code, 0)
+    runs_match(new.code, code, Marks.new(), start, start, steps, limit)
+  }
+}
+
+// The plugin keeps the rules of conduct.stet for these steps, and leaves no code address on the
+// canvas.
+pub spec fn behaves(code: [u8], drawing: Drawing, steps: Int) -> Bool {
+  last_marks(code, Marks.new(), running(studio.first_machine(drawing)), steps) is some(marks)
+    and every at in 0..drawing.size { marks.is_plain(at) }
+}
+
+// The marks at the end of the run, or none if it misbehaves on the way.
+spec fn last_marks(code: [u8], marks: Marks, raw: State, steps: Int) -> Marks? {
+  decreases max(steps, 0)
+
+  if steps <= 0 or raw.stop is not none { return marks }
+  last_marks(code, try next_marks(code, marks, raw.machine), stepped(code, raw.machine), steps - 1)
+}
 
 spec fn is_rewriting(new: [u8], code: [u8]) -> Bool {
   code.size <= layout.max_code_size
@@ -131,7 +168,7 @@ proof fn group_keeps_up(
 }
 
 // Whenever the plugin takes a step that behaves, the copy can catch up with it.
-pub proof fn copy_keeps_up(
+proof fn copy_keeps_up(
   new: [u8],
   code: [u8],
   marks: Marks,
@@ -164,5 +201,35 @@ pub proof fn copy_keeps_up(
     prove at == code.size
     unfold stepped(code, raw)
     unfold stepped(new, fenced)
+  }
+}
+
+// If the plugin behaves until it stops, the two are still in step when the copy has stopped too.
+proof fn runs_match(
+  new: [u8],
+  code: [u8],
+  marks: Marks,
+  raw: State,
+  fenced: State,
+  steps: Int,
+  limit: Int,
+) {
+  require is_rewriting(new, code), are_in_step(code, marks, raw, fenced), limit >= slowdown * steps
+  decreases max(steps, 0)
+
+  spec end = after_steps(code, raw, steps)
+  claim if end.stop is not none and last_marks(code, marks, raw, steps) is some(last) {
+    are_in_step(code, last, end, after_steps(new, fenced, limit))
+  }
+
+  if steps > 0
+      and raw.stop is none
+      and end.stop is not none
+      and last_marks(code, marks, raw, steps) is not none
+      and next_marks(code, marks, raw.machine) is some(later) {
+    next = caught_up(new, code, raw.machine, fenced.machine)
+    copy_keeps_up(new, code, marks, raw.machine, fenced.machine, later)
+    runs_match(new, code, later, stepped(code, raw.machine), next, steps - 1, limit - slowdown)
+    machine.stops_alike(new, fenced, next, slowdown, limit - slowdown, limit)
   }
 }

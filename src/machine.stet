@@ -142,6 +142,14 @@ pub spec fn stepped(code: [u8], before: Machine) -> State {
   State { machine, stop }
 }
 
+// The state once the machine has stopped, or has taken all of these steps.
+pub spec fn after_steps(code: [u8], from: State, steps: Int) -> State {
+  decreases max(steps, 0)
+
+  if steps <= 0 or from.stop is not none { return from }
+  after_steps(code, stepped(code, from.machine), steps - 1)
+}
+
 // Whether running the code takes the machine from one state to the other, in at most these steps.
 pub spec fn leads_to(code: [u8], from: State, to: State, steps: Int) -> Bool {
   decreases max(steps, 0)
@@ -173,5 +181,21 @@ proof fn spare_steps_are_harmless(code: [u8], from: State, to: State, steps: Int
 
   if from != to {
     spare_steps_are_harmless(code, stepped(code, from.machine), to, steps - 1, more - 1)
+  }
+}
+
+// A run that comes to `to` stops as a run from there does, if it has the steps for both parts.
+pub proof fn stops_alike(code: [u8], from: State, to: State, first: Int, second: Int, steps: Int) {
+  require first >= 0, second >= 0, steps >= first + second
+  require leads_to(code, from, to, first), after_steps(code, to, second).stop is not none
+  decreases first + second
+
+  claim after_steps(code, from, steps) == after_steps(code, to, second)
+
+  if from != to {
+    stops_alike(code, stepped(code, from.machine), to, first - 1, second, steps - 1)
+  } else if to.stop is none {
+    next = stepped(code, to.machine)
+    stops_alike(code, next, next, 0, second - 1, steps - 1)
   }
 }

@@ -5,7 +5,7 @@
 // start of the plugin's data, and what's in it when the plugin halts is the plugin's result.
 import core/layout
 import core/verifier
-import ./machine { Machine, Memory, Registers, Stop }
+import ./machine { Machine, Memory, Registers, State, Stop, after_steps, running, stepped }
 import ./safety
 
 // The canvas takes at most half of the data, which leaves the rest for tables and a stack.
@@ -20,6 +20,7 @@ pub data Outcome { stop: Stop?, steps: Int, machine: Machine }
 pub fn run(code: [u8], drawing: Drawing, max_steps: Int) -> Outcome fails verifier.Rejection {
   claim succeeds == verifier.is_fenced(code)
   claim if succeeds { did_no_harm(result, drawing) }
+  claim if succeeds { result.state() == run_from_start(code, drawing, max_steps) }
 
   verifier.verify(code)
   run_unchecked(code, drawing, max_steps)
@@ -27,6 +28,7 @@ pub fn run(code: [u8], drawing: Drawing, max_steps: Int) -> Outcome fails verifi
 
 // Runs any code at all, to show what the fence is for.
 pub fn run_unchecked(code: [u8], drawing: Drawing, max_steps: Int) -> Outcome {
+  claim result.state() == run_from_start(code, drawing, max_steps)
   claim if verifier.is_fenced(code) { did_no_harm(result, drawing) }
   claim before Memory.store(_, address, width, _) {
     if verifier.is_fenced(code) { safety.is_in_region(address, width.size) }
@@ -43,6 +45,8 @@ pub fn run_unchecked(code: [u8], drawing: Drawing, max_steps: Int) -> Outcome {
 
   var steps = 0
   while steps < max_steps {
+    invariant after_steps(code, running(machine), max_steps - steps)
+      == run_from_start(code, drawing, max_steps)
     invariant if verifier.is_fenced(code) {
       safety.is_on_track(code, machine.pc, machine.registers) and machine.memory.drawing == drawing
     }
@@ -64,6 +68,7 @@ pub fn run_unchecked(code: [u8], drawing: Drawing, max_steps: Int) -> Outcome {
 inline fn step(edit machine: Machine, code: [u8]) -> Stop? {
   spec was_on_track =
     verifier.is_fenced(code) and safety.is_on_track(code, old machine.pc, old machine.registers)
+  claim State { machine, stop: result } == stepped(code, old machine)
   claim if was_on_track { safety.is_on_track(code, machine.pc, machine.registers) }
   claim if was_on_track {
     machine.memory.drawing == old machine.memory.drawing and is_harmless_stop(result)
@@ -81,6 +86,12 @@ inline fn step(edit machine: Machine, code: [u8]) -> Stop? {
 
   stop
 }
+
+pub spec fn run_from_start(code: [u8], drawing: Drawing, steps: Int) -> State {
+  after_steps(code, running(first_machine(drawing)), steps)
+}
+
+spec fn Outcome.state(self) -> State { State { machine: @machine, stop: @stop } }
 
 spec fn did_no_harm(outcome: Outcome, drawing: [u8]) -> Bool {
   outcome.machine.memory.drawing == drawing and is_harmless_stop(outcome.stop)
