@@ -1,12 +1,19 @@
 // The `fence` command. Only this module reads files or prints.
+must be proved
+
 import cli
 import io
 import core/layout
 import core/verifier
 import ./assembler
 import ./listing
+import ./machine
 import ./rewriter
 import ./studio
+import ./translation
+
+// No other command runs a plugin, and so gets round the claim on `run`.
+claim never uses machine.Machine.step except [run]
 
 // Confines a plugin's stores and jumps to its own region.
 type Command =
@@ -47,6 +54,13 @@ fn list(plugin: cli.File) {
 }
 
 fn rewrite(plugin: cli.File, out: cli.File) {
+  // What's saved is what the rewriter made of the plugin's file, so the verifier accepts it.
+  claim before io.save(_, saved, _) {
+    any read_plugin(_) returned code {
+      translation.is_translation(saved, code) and verifier.is_fenced(saved)
+    }
+  }
+
   code = read_plugin(plugin)
   rewritten = rewriter.rewrite(code) catch refusal {
     fail Refused {
@@ -62,6 +76,14 @@ fn rewrite(plugin: cli.File, out: cli.File) {
 }
 
 fn verify(plugin: cli.File) {
+  claim before Console.print(_) {
+    last read_plugin(_) returned code and verifier.is_fenced(code)
+  }
+
+  claim if succeeds {
+    last read_plugin(_) returned code and verifier.is_fenced(code)
+  }
+
   code = read_plugin(plugin)
   verifier.verify(code) catch rejection { fail rejected(plugin, rejection) }
   Console.print("accepted: {bundles_text(code)}")
