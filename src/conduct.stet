@@ -2,8 +2,9 @@
 // code so that tests can show which plugins do.
 //
 // A plugin behaves if it stores only in its data, and treats code addresses as opaque. It gets one
-// from `address` or a call. It may copy it, save it as a word and load it back, and it jumps
-// through nothing else. Any other use could tell that the code has moved.
+// from `address` or a call. It may copy it, save it as a word, load it back, and compare it with a
+// number that's outside the code space, such as 0. It jumps through nothing else. Any other use
+// could tell that the code has moved.
 import core/isa { Access, Instruction, Width }
 import core/layout
 import ./machine { Registers, address_of }
@@ -39,8 +40,9 @@ pub fn Marks.allow(self, instruction: Instruction, registers: Registers) -> Bool
   match instruction {
     :trap | :halt | :pad(_) | :set(..) | :address(..) | :move(..) | :jump(_) | :call(_) => true
     :compute_with(_, _, from, _) => not @registers[from]
-    :compute(_, _, left, right) | :branch(_, left, right, _) =>
-      not @registers[left] and not @registers[right]
+    :compute(_, _, left, right) => not @registers[left] and not @registers[right]
+    :branch(_, left, right, _) => (not @registers[left] or is_outside_code(registers[right]))
+      and (not @registers[right] or is_outside_code(registers[left]))
     :jump_via(register) | :call_via(register) => @registers[register]
     :load(_, access) =>
       not @registers[access.base] and @may_load(data_offset(access, registers), access.width)
@@ -82,4 +84,8 @@ fn Marks.mark(edit self, at: Int, width: Width, is_address: Bool) {
 
 fn data_offset(access: Access, registers: Registers) -> Int {
   Int(address_of(access, registers)) - layout.data_start
+}
+
+fn is_outside_code(value: u32) -> Bool {
+  not (layout.code_start <= value < layout.code_start + layout.code_space)
 }
