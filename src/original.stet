@@ -1,5 +1,5 @@
 // Describes a plugin as it is before rewriting, and says which ones the rewriter has to take. It's
-// for the claims alone, and shares no code with the rewriter.
+// for the claims alone, and shares only the decoder with the rewriter.
 import core/isa { Instruction, Register }
 import core/layout
 
@@ -64,8 +64,11 @@ pub spec fn instruction_at(code: [u8], at: Int) -> Instruction? {
 
 // The offset in the code that the instruction at `at` names.
 pub spec fn target_at(code: [u8], at: Int) -> Int? {
-  instruction = try instruction_at(code, at)
-  Int(try instruction.target()) - layout.code_start
+  match try instruction_at(code, at) {
+    :address(_, target) | :branch(_, _, _, target) | :jump(target) | :call(target) =>
+      Int(target) - layout.code_start
+    else => none
+  }
 }
 
 // Whether an instruction that starts before `end` has `at` as its target.
