@@ -33,7 +33,6 @@ pub proof fn rewriting_keeps_the_result(code: [u8], drawing: Drawing, steps: Int
 
   if rewriter.rewrite(code) returns new {
     start = running(studio.first_machine(drawing))
-    unfold arrival_at(code, 0)
     runs_match(new.code, code, Marks.new(), start, start, steps, limit)
   }
 }
@@ -118,7 +117,6 @@ proof fn addresses_have_moved(new: [u8], code: [u8], at: Int, instruction: Instr
   }
 
   original.next_start(code, at)
-  translation.cursor_is_inside(code, next)
   translation.next_arrival(code, at, relocated(code, instruction))
 }
 
@@ -192,15 +190,13 @@ proof fn copy_keeps_up(
     end = end_of(code, at)
     if middle.stop is none
         and not has_moved(code, stepped(code, raw).machine.pc, middle.machine.pc) {
-      prove translation.is_translated_at(new, code, end)
       masking.padding_runs(new, arrival_at(code, end).at, cursor_at(code, end).at, middle.machine)
     }
 
     machine.leads_on(new, running(fenced), middle, next, masking.most_steps, 1)
   } else {
+    // The plugin has run off its end, and so has the copy. Both find a trap.
     prove at == code.size
-    unfold stepped(code, raw)
-    unfold stepped(new, fenced)
   }
 }
 

@@ -78,6 +78,7 @@ pub proof fn masks_change_nothing(cursor: Cursor, instruction: Instruction, befo
     masks_keep_good_addresses(before.registers[register])
   }
 
+  // So once the mask has run, the group's last instruction has the operands that the plugin's had.
   ready = masked(before, group.mask)
   prove every register in 0..scratch { ready.registers[register] == before.registers[register] }
   if instruction is :store(access, from) {
@@ -136,6 +137,8 @@ pub proof fn packed_code_runs(
 
   padding_runs(code, cursor.at, cursor.with_room(group).at, before)
   padding_runs(code, cursor.with_room(group).at, start, in_bundle)
+
+  // That's the two pads. The mask comes next, and then what it protects.
   machine.leads_on(code, running(before), running(in_bundle), running(at_group), 1, 1)
   if group.mask is some(mask) { mask_runs(code, start, mask, at_group) }
   machine.leads_on(code, running(before), running(at_group), running(ready), 2, 3)
@@ -149,8 +152,6 @@ pub proof fn padding_runs(code: [u8], from: Int, to: Int, before: Machine) {
     before.pc == code_start + from
 
   claim leads_to(code, running(before), running(at_offset(before, to)), 1)
-
-  if instruction_at(code, from) is some(pad) { instruction_runs(code, from, pad, before) }
 }
 
 proof fn mask_runs(code: [u8], at: Int, mask: Mask, before: Machine) {

@@ -96,7 +96,7 @@ fn mark_landings(code: [u8], edit places: [Place]) -> Moves fails Refusal {
   var moves: Moves = Map(), at = 0
   while at < code.size {
     invariant is_start(code, at) and marks(places, code, at)
-    invariant lists(moves, places) and moves.size <= at
+    invariant lists(moves, places) and moves.size <= at  // So `moved` finds every target.
     invariant every from in 0..at {
       not (is_start(code, from) and original.has_bad_target(code, from))
     }

@@ -106,7 +106,7 @@ pub proof fn cursor_is_inside(code: [u8], at: Int) {
 
   if at < code.size {
     original.next_start(code, at)
-    cursor_advances(code, at)
+    cursor_advances(code, at)  // The cursor never goes back.
     cursor_is_inside(code, end_of(code, at))
   }
 }
@@ -124,8 +124,6 @@ pub proof fn size_is_bounded(code: [u8], at: Int) {
     prove is_start(code, last) and end_of(code, last) == at
     size_is_bounded(code, last)
     cursor_advances(code, last)
-  } else {
-    unfold arrival_at(code, 0)
   }
 }
 
