@@ -59,16 +59,41 @@ These hold for any bytes that the verifier accepts, whoever made them, as src/ma
 - Every jump is to the start of a bundle in the plugin's code space. The plugin is just as safe from there whatever the registers hold, so no jump lands between a mask and what it protects.
 - No instruction crosses a bundle boundary.
 
-And these hold of the tools.
+These hold of the rewriter. The claims are in src/rewriter.stet, src/translation.stet and src/fidelity.stet.
 
-- The verifier accepts everything that the rewriter produces.
-- The rewriter always ends, and never panics. It refuses every plugin that has bytes that aren't instructions, names r15 or has a bad target, and points to such an instruction. It takes every other plugin that fits, both before and after it's packed as src/plan.stet describes. One of up to 524,287 instructions always fits.
-- The verifier's answer depends on the bytes alone. It takes each bundle once and in order, does at most 33 steps of work for each, and never panics or allocates.
-- `run` only runs code that the verifier accepts, unless it's given `--unchecked`.
+- The verifier accepts everything that it produces.
+- It always ends, and never panics.
+- It refuses every plugin that has bytes that aren't instructions, names r15 or has a bad target. The reason that it gives is true, and for those three it points to such an instruction.
+- It takes every other plugin that fits the code space, both as it is and once it's packed as src/plan.stet describes. Packing never takes more than a bundle for an instruction, so there's always room for 524,287.
+- A plugin that behaves and stops does so for the same reason after it's rewritten, with the same canvas, in at most seven times as many steps. So each mask that's shared or left out was redundant.
+
+That last proof takes *behaves* from src/conduct.stet. The plugin stores only in its data, and jumps through a register only if that holds a code address from `address` or a call. It may copy such an address, save it as a word, load it back, and compare it with a number outside the code space, such as 0. It does nothing else with one, and leaves none on the canvas. The proof says nothing of any other plugin's result, or of one that never stops.
+
+And these hold of the verifier and the commands.
+
+- The verifier's answer depends on the bytes alone, and it never panics or allocates.
+- It makes one pass. It takes the bundles in order, each once, and its loops turn no more than once for each byte and once for each bundle.
+- `verify` only says "accepted" of code that the verifier accepts, and `rewrite` only saves the rewritten form of the bytes that it read.
+- `run` only runs code that the verifier accepts, unless it's given `--unchecked`. No other command runs any.
 - Decoding an instruction undoes encoding it.
 
 ## What's only tested
 
-- That a plugin which behaves gives the same result after it's rewritten. This is compared on generated plugins.
-- Which masks the rewriter leaves out.
-- That the machine does what the tables above say, and the assembler, the listing and the messages.
+- That the machine does what the tables above say. The proofs take it and the decoder as they are.
+- That the rewriter does leave out the masks that "The fence" lists.
+- That examples/mirror.s and the generated plugins behave, in the proof's sense.
+- The assembler, the listing, the messages, which fault the verifier reports, and that `run` prints the canvas.
+
+## How the proof of the same result is laid out
+
+None of these files is built into the program. Each builds on those before it.
+
+| File in src/ | What it says or proves |
+|-|-|
+| original.stet | Where a plugin's instructions start, and which plugins are well formed |
+| plan.stet | What the packer makes of one instruction. A change to the packer's output has to be made here too |
+| masking.stet | That this does what the instruction did, given what hints.stet proves of a shared mask |
+| translation.stet | What the rewriter makes of a whole plugin, and where each target goes |
+| conduct.stet | Which plugins behave |
+| matching.stet | That an instruction which behaves can't tell that the code has moved |
+| fidelity.stet | That the plugin and its rewritten copy keep in step for a whole run |
