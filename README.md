@@ -72,7 +72,7 @@ That last proof takes *behaves* from src/conduct.stet. The plugin stores only in
 And these hold of the verifier and the commands.
 
 - The verifier's answer depends on the bytes alone, and it never panics or allocates.
-- It makes one pass. It takes the bundles in order, each once, and its loops turn no more than once for each byte and once for each bundle.
+- It makes one pass. It takes the bundles in order, each once, and decodes each instruction once, apart from one that it's about to reject. That's a proof about decoding, so it wouldn't notice a loop that read the bytes some other way.
 - `verify` only says "accepted" of code that the verifier accepts, and `rewrite` only saves the rewritten form of the bytes that it read.
 - `run` only runs code that the verifier accepts, unless it's given `--unchecked`. No other command runs any.
 - Decoding an instruction undoes encoding it.

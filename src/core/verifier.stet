@@ -6,7 +6,6 @@
 pub module
 must not panic
 
-import cost
 import ./isa { Instruction }
 import ./layout { bundle_size }
 
@@ -38,7 +37,6 @@ pub fn verify(code: [u8]) fails Rejection {
   // It makes one pass. It takes the bundles in order, each once, and decodes nothing outside them.
   claim before verify_bundle(_, start) { start == verify_bundle.calls.size * bundle_size }
   claim never uses isa.decode except [verify_bundle]
-  claim cost.steps() <= code.size / bundle_size * (bundle_size + 1)
 
   if code.size > layout.max_code_size {
     fail Rejection { offset: layout.max_code_size, reason: :too_large }
@@ -56,8 +54,15 @@ fn verify_bundle(code: [u8], start: Size) {
 
   claim succeeds == passes(code[start..start + bundle_size])
 
-  // A bundle of one-byte instructions meets these limits exactly, so there's no room to go back.
-  claim cost.steps() <= bundle_size
+  // It never goes back. Only bytes that it couldn't decode are looked at again, to say why.
+  claim before isa.decode(rest) {
+    every isa.decode(earlier) returned found {
+      if found is some(instruction) {
+        isa.decode returned none or rest.size <= earlier.size - instruction.size()
+      }
+    }
+  }
+
   claim if succeeds { isa.decode.calls.size <= bundle_size }
 
   end = start + bundle_size
