@@ -34,6 +34,13 @@ expect_exit 0 "$PROGRAM" verify fenced
 expect_exit 0 "$PROGRAM" run fenced drawing
 printf '!nk\n' | cmp - out
 
+# A plugin that's sent to standard output is the same as one that's saved.
+expect_exit 0 "$PROGRAM" assemble faulty.s -o /dev/stdout
+cmp faulty out
+expect_exit 0 "$PROGRAM" rewrite faulty -o /dev/stdout
+cmp fenced out
+"$PROGRAM" rewrite faulty -o /dev/stdout | "$PROGRAM" verify /dev/stdin
+
 expect_exit 2 "$PROGRAM" assemble missing -o unused
 expect_text err 'no such file or folder'
 
