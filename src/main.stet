@@ -15,6 +15,9 @@ import ./translation
 // No other command runs a plugin, and so gets round the claim on `run`.
 claim never uses machine.Machine.step except [run]
 
+// `--out` may be standard output, so a command that saves a plugin writes nothing else there.
+claim never uses Stdout except [list, verify, run, cli.read, cli.report]
+
 // Confines a plugin's stores and jumps to its own region.
 type Command =
   | assemble(source: cli.File, Output)  // turn assembly text into a plugin
