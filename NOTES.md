@@ -20,4 +20,4 @@
 - A plugin has at most 16,777,184 bytes, so the last bundle of the code space is never filled. Running into the unfilled part is a trap.
 - A store into a guard strip, or a load from where nothing is mapped, stops the plugin.
 - `run` prints nothing unless the plugin halts with the drawing intact, and never writes the drawing's file. It has no limit on steps unless it's given one.
-- `--out` may not name the command's input.
+- `--out` may not name the command's input, or a named pipe. It may be /dev/stdout, so `rewrite` prints its summary to standard error.

@@ -73,7 +73,7 @@ fn rewrite(plugin: cli.File, out: cli.File) {
 
   save_plugin(rewritten.code, plugin, out)
   masks = "{rewritten.masks.added.with_noun("mask", "masks")} added and {rewritten.masks.omitted.with_commas()} omitted"
-  Console.print(
+  io.print_error(
     "{code.size.with_noun("byte", "bytes")} became {bundles_text(rewritten.code)}, with {masks}"
   )
 }

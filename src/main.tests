@@ -31,7 +31,7 @@ test "rewrite writes a plugin that's accepted, or says why it can't" with scenar
   with_tool(() => {
     write_file("raw", assembler.assemble("store8 [r1], r2"))
     expect run_command("rewrite raw -o fenced")
-      == CommandResult { stdout: "4 bytes became 1 bundle, with 1 mask added and 0 omitted\n" }
+      == CommandResult { stderr: "4 bytes became 1 bundle, with 1 mask added and 0 omitted\n" }
     expect run_command("verify fenced") == CommandResult { stdout: "accepted: 1 bundle\n" }
 
     message = "can't rewrite 10000000: this instruction uses r15, which is kept for masks"
