@@ -44,5 +44,12 @@ cmp fenced out
 expect_exit 2 "$PROGRAM" assemble missing -o unused
 expect_text err 'no such file or folder'
 
+# Each command that prints says so if its output is lost.
+without_stdout() { "$@" >&-; }
+for command in 'list fenced' 'verify fenced' 'run fenced drawing'; do
+  expect_exit 2 without_stdout "$PROGRAM" $command
+  expect_text err 'fence: standard output: '
+done
+
 expect_exit 0 "$PROGRAM" --help
 expect_text out usage
