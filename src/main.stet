@@ -79,7 +79,7 @@ fn rewrite(plugin: cli.File, out: cli.File) {
 }
 
 fn verify(plugin: cli.File) {
-  claim before Console.print(_) {
+  claim before io.write_stdout(_) {
     last read_plugin(_) returned code and verifier.is_fenced(code)
   }
 
@@ -89,7 +89,7 @@ fn verify(plugin: cli.File) {
 
   code = read_plugin(plugin)
   verifier.verify(code) catch rejection { fail rejected(plugin, rejection) }
-  Console.print("accepted: {bundles_text(code)}")
+  io.write_stdout("accepted: {bundles_text(code)}\n")
 }
 
 // Prints the plugin's result. The open drawing is a copy in memory, and its file is never written.
