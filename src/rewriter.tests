@@ -34,6 +34,17 @@ test "a call returns to the instruction after it" {
   expect outcome.stop == :halted and outcome.machine.registers[3] == 11
 }
 
+test "two places with only a pad between them are still told apart" {
+  paint_if_apart = "address r4, end\nbeq r14, r4, end\nstore8 [r2], r1"
+  source = each(
+    "address r14, padding\n{paint_if_apart}\npadding: pad 1\nend: halt",
+    "call f\npad 1\nend: halt\nf: {paint_if_apart}\njump r14",
+  )
+
+  expect studio.run_unchecked(assembler.assemble(source), [7], 100).canvas() == [1]
+  expect studio.run(rewritten(source), [7], 100).canvas() == [1]
+}
+
 test "a store to the drawing lands in the plugin's own data" {
   outcome = studio.run(rewritten("store8 [r0+1], r1\nhalt"), [7, 7], 100)
   expect outcome.machine.memory.drawing == [7, 7] and outcome.canvas() == [7, 2]
