@@ -2,9 +2,9 @@
 // code so that tests can show which plugins do.
 //
 // A plugin behaves if it stores only in its data, and treats code addresses as opaque. It gets one
-// from `address` or a call. It may copy it, save it as a word, load it back, and compare it with a
-// number that's outside the code space, such as 0. It jumps through nothing else. Any other use
-// could tell that the code has moved.
+// from `address` or a call. It may copy it, save it as a word, load it back, and compare it with
+// another or with a number that's outside the code space, such as 0. It jumps through nothing else.
+// Any other use could tell that the code has moved.
 import core/isa { Access, Instruction, Width }
 import core/layout
 import ./machine { Registers, address_of }
@@ -41,8 +41,8 @@ pub fn Marks.allow(self, instruction: Instruction, registers: Registers) -> Bool
     :trap | :halt | :pad(_) | :set(..) | :address(..) | :move(..) | :jump(_) | :call(_) => true
     :compute_with(_, _, from, _) => not @registers[from]
     :compute(_, _, left, right) => not @registers[left] and not @registers[right]
-    :branch(_, left, right, _) => (not @registers[left] or is_outside_code(registers[right]))
-      and (not @registers[right] or is_outside_code(registers[left]))
+    :branch(_, left, right, _) => @registers[left] == @registers[right]
+      or is_outside_code(registers[if @registers[left] { right } else { left }])
     :jump_via(register) | :call_via(register) => @registers[register]
     :load(_, access) =>
       not @registers[access.base] and @may_load(data_offset(access, registers), access.width)

@@ -28,11 +28,13 @@ test "the made-up plugins that are meant to behave do" (seed: u32) {
 // r4 holds a code address, and the word below the stack holds a copy of it.
 fn with_address(use: Str) -> Text { "address r4, end\nstore32 [r13-4], r4\n{use}\nend: halt" }
 
-test "a code address may be copied, saved, loaded back, tested for 0 and overwritten" {
+test "a code address may be copied, saved, loaded back, compared with 0 or another, and overwritten" {
   use = each(
     "move r5, r4\njump r5",
     "load32 r5, [r13-4]\ncall r5",
     "beq r4, r5, end\nblt r5, r4, end",
+    "beq r4, r4, end",
+    "here: address r5, here\nblt r5, r4, end",
     "set r4, 1\nadd r4, r4, 1",
     "store32 [r13-4], r1\nload8 r5, [r13-2]",
   )
@@ -44,8 +46,8 @@ test "a plugin misbehaves if it looks into a code address, makes one up, or stor
   use = each(
     "add r5, r4, 0",
     "sub r5, r1, r4",
-    "beq r4, r4, end",
     "set r5, 0x10000020\nblt r5, r4, end",
+    "set r5, 0x10000020\nblt r4, r5, end",
     "load8 r5, [r4]",
     "store8 [r2], r4",
     "load8 r5, [r13-1]",

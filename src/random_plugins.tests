@@ -1,8 +1,8 @@
 // Makes up plugins for tests.
 //
-// In one that behaves, r3 to r5 hold numbers, r6 to r8 point near the middle of the data, r9 holds
-// a code address, r10 counts the passes of the main loop, r11 is 0, and r12 is a base that's
-// outside the data. One that's faulty also stores and jumps through its numbers.
+// In one that behaves, r3 to r5 hold numbers, r6 to r8 point near the middle of the data, r9 and
+// r14 hold code addresses, r10 counts the passes of the main loop, r11 is 0, and r12 is a base
+// that's outside the data. One that's faulty also stores and jumps through its numbers.
 import random { Rng }
 import core/isa { Condition, Operation }
 
@@ -68,13 +68,18 @@ fn work(edit rng: Rng) -> Text {
 
 // Ends a block by running on, calling the function, or jumping to `later`.
 fn transfer(edit rng: Rng, later: Str) -> Text {
-  match rng.below(10) {
+  branch = Condition.all[rng.below(4)].mnemonic
+  match rng.below(11) {
     0 => "call function"
     1 => "address r9, function\ncall r9"
     2 => "address r9, function\n{work(edit rng)}\ncall r9"
     3 => "address r9, {later}\n{work(edit rng)}\njump r9"
     4 => "jump {later}"
-    5..=7 => "{Condition.all[rng.below(4)].mnemonic} r3, r4, {later}\n{work(edit rng)}"
+    5..=7 => "{branch} r3, r4, {later}\n{work(edit rng)}"
+    8 => {
+      other = "block{rng.between(0, blocks)}"
+      "address r9, {later}\naddress r14, {other}\n{branch} r9, r14, {later}\n{work(edit rng)}"
+    }
     else => ""
   }
 }

@@ -98,6 +98,18 @@ pub proof fn cursor_advances(code: [u8], at: Int) {
   unfold arrival_at(code, next)
 }
 
+// Instructions keep their order, and no two come to share an address.
+pub proof fn order_is_kept(code: [u8], at: Int, later: Int) {
+  require original.is_well_formed(code), is_start(code, at), is_start(code, later), at < later
+  decreases later - at
+
+  claim cursor_at(code, at).at < cursor_at(code, later).at
+
+  original.next_start(code, at)
+  cursor_advances(code, at)
+  if end_of(code, at) < later { order_is_kept(code, end_of(code, at), later) }
+}
+
 pub proof fn cursor_is_inside(code: [u8], at: Int) {
   require is_start(code, at)
   decreases code.size - at
