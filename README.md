@@ -67,7 +67,7 @@ These hold of the rewriter. The claims are in src/rewriter.stet, src/translation
 - It takes every other plugin that fits the code space, both as it is and once it's packed as src/plan.stet describes. Packing never takes more than a bundle for an instruction, so there's always room for 524,287.
 - A plugin that behaves and stops does so for the same reason after it's rewritten, with the same canvas, in at most seven times as many steps. So each mask that's shared or left out was redundant.
 
-That last proof takes *behaves* from src/conduct.stet. The plugin stores only in its data, and jumps through a register only if that holds a code address from `address` or a call. It may copy such an address, save it as a word, load it back, and compare it with a number outside the code space, such as 0. It does nothing else with one, and leaves none on the canvas. The proof says nothing of any other plugin's result, or of one that never stops.
+That last proof takes *behaves* from src/conduct.stet. The plugin stores only in its data, and jumps through a register only if that holds a code address from `address` or a call. It may copy such an address, save it as a word, load it back, and compare it with another or with a number outside the code space, such as 0. It does nothing else with one, and leaves none on the canvas. The proof says nothing of any other plugin's result, or of one that never stops.
 
 And these hold of the verifier and the commands.
 

@@ -83,7 +83,6 @@ spec fn after_group(new: [u8], code: [u8], raw: Machine, fenced: Machine) -> Sta
   at = raw.pc - code_start
   match instruction_at(code, at) {
     none => stepped(new, fenced)
-    some(:pad(_)) => running(fenced)
     some(instruction) => masking.outcome(cursor_at(code, at), relocated(code, instruction), fenced)
   }
 }
@@ -148,21 +147,19 @@ proof fn group_keeps_up(
 
   addresses_have_moved(new, code, at, instruction)
   translation.cursor_advances(code, at)
-  if instruction is not :pad(_) {
-    moved = relocated(code, instruction)
-    prove translation.is_translated_at(new, code, at)
-    prove not original.operands(instruction).has(hints.scratch)
-    prove masking.is_well_aimed(moved, fenced.registers)
-    masking.packed_code_runs(new, cursor_at(code, at), moved, fenced)
-    masking.masks_change_nothing(cursor_at(code, at), moved, fenced)
-    matching.execution_matches(
-      code,
-      marks,
-      instruction,
-      raw,
-      at_offset(fenced, arrival.at - instruction.size()),
-    )
-  }
+  moved = relocated(code, instruction)
+  prove translation.is_translated_at(new, code, at)
+  prove not original.operands(instruction).has(hints.scratch)
+  prove masking.is_well_aimed(moved, fenced.registers)
+  masking.packed_code_runs(new, cursor_at(code, at), moved, fenced)
+  masking.masks_change_nothing(cursor_at(code, at), moved, fenced)
+  matching.execution_matches(
+    code,
+    marks,
+    instruction,
+    raw,
+    at_offset(fenced, arrival.at - instruction.size()),
+  )
 }
 
 // Whenever the plugin takes a step that behaves, the copy can catch up with it.

@@ -55,7 +55,7 @@ pub spec fn outcome(cursor: Cursor, instruction: Instruction, before: Machine) -
 
 // The packed code has the same effect as the instruction would, if that ended where its group does.
 pub proof fn masks_change_nothing(cursor: Cursor, instruction: Instruction, before: Machine) {
-  require instruction is not :pad(_), not original.operands(instruction).has(scratch)
+  require not original.operands(instruction).has(scratch)
   require cursor.hints.hold(before.registers), is_well_aimed(instruction, before.registers)
 
   spec next = cursor.after(instruction)
@@ -125,7 +125,7 @@ pub proof fn packed_code_runs(
   before: Machine,
 ) {
   require code.size <= layout.code_space, plan.is_packed(code, cursor, instruction)
-  require instruction is not :pad(_), before.pc == code_start + cursor.at
+  require before.pc == code_start + cursor.at
 
   claim leads_to(code, running(before), outcome(cursor, instruction, before), most_steps)
 

@@ -50,7 +50,10 @@ test "a mask moves along with what it protects" {
   expect packed("{fits}halt\nstore8 [r1], r2") == "{fits_shown}halt; pad 15 | {masked}"
 }
 
-test "a plugin's own padding is dropped" { expect packed("pad 9\nhalt") == "halt" }
+test "a plugin's own padding is kept" {
+  expect packed("pad 9\nhalt") == "pad 9; halt"
+  expect packed("pad 9\npad 31") == "pad 9; pad 23 | pad 31"
+}
 
 test "neighboring stores share a mask" {
   expect packed("store8 [r1+4], r2\nstore8 [r1+3], r3")

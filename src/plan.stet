@@ -82,7 +82,6 @@ pub spec fn Cursor.start_of(self, group: Group) -> Int {
 
 // The cursor once the instruction has been packed.
 pub spec fn Cursor.after(self, instruction: Instruction) -> Cursor {
-  if instruction is :pad(_) { return self }
   group = group_for(self, instruction)
   at = @start_of(group) + group.size()
   if at % bundle_size == 0 { return Cursor { at, hints: Hints.new() } }
@@ -100,7 +99,6 @@ pub spec fn Cursor.after(self, instruction: Instruction) -> Cursor {
 
 // Whether the code has the instruction's padding and its group at the cursor.
 pub spec fn is_packed(code: [u8], cursor: Cursor, instruction: Instruction) -> Bool {
-  if instruction is :pad(_) { return true }
   group = group_for(cursor, instruction)
   start = cursor.start_of(group)
   has_padding(code, cursor.at, cursor.with_room(group).at)
