@@ -12,8 +12,12 @@ import ./rewriter
 import ./studio
 import ./translation
 
-// No other command runs a plugin, and so gets round the claim on `run`.
+// A plugin is only run by `run`, and only through the call that its claim is about.
 claim never uses machine.Machine.step except [run]
+claim never uses machine.Machine.step except [studio.run_unchecked]
+
+// A file is only written by the call that the claim on `rewrite` is about.
+claim never uses files except [files.read, io.save]
 
 // `--out` may be standard output, so a command that saves a plugin writes nothing else there.
 claim never uses Stdout except [list, verify, run, cli.read, cli.report]
@@ -58,11 +62,13 @@ fn list(plugin: cli.File) {
 
 fn rewrite(plugin: cli.File, out: cli.File) {
   // What's saved is what the rewriter made of the plugin's file, so the verifier accepts it.
-  claim before io.save(_, saved, _) {
-    any read_plugin(_) returned code {
-      translation.is_translation(saved, code) and verifier.is_fenced(saved)
+  claim before io.save(to, saved, _) {
+    to == out.path() and verifier.is_fenced(saved) and any io.read(from, _) returned code {
+      from == plugin.path() and translation.is_translation(saved, code)
     }
   }
+
+  claim if succeeds { io.save returned _ }
 
   code = read_plugin(plugin)
   rewritten = rewriter.rewrite(code) catch refusal {
@@ -79,13 +85,16 @@ fn rewrite(plugin: cli.File, out: cli.File) {
 }
 
 fn verify(plugin: cli.File) {
+  // It only prints or succeeds if the verifier accepts the whole of the plugin's file.
   claim before io.write_stdout(_) {
-    last read_plugin(_) returned code and verifier.is_fenced(code)
+    last io.read(from, _) returned code and from == plugin.path() and verifier.is_fenced(code)
   }
 
   claim if succeeds {
-    last read_plugin(_) returned code and verifier.is_fenced(code)
+    last io.read(from, _) returned code and from == plugin.path() and verifier.is_fenced(code)
   }
+
+  claim never uses Stdout except [io.write_stdout]
 
   code = read_plugin(plugin)
   verifier.verify(code) catch rejection { fail rejected(plugin, rejection) }
