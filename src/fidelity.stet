@@ -15,8 +15,9 @@ import ./rewriter
 import ./studio { Drawing }
 import ./translation { arrival_at, cursor_at, relocated }
 
-// The copy runs what stands for an instruction, and then any padding before a landing.
-pub const slowdown = masking.most_steps + 1
+// The copy runs what stands for an instruction, and then any padding before a landing. README.md
+// promises this number, so it isn't worked out from `masking.most_steps`.
+pub const slowdown = 7
 
 // A plugin that behaves and stops is accepted once it's rewritten. It stops for the same reason,
 // with the same canvas, and takes at most `slowdown` times as many steps.

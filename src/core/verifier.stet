@@ -32,6 +32,7 @@ pub const no_facts: Facts = [unknown; 16]
 pub fn verify(code: [u8]) fails Rejection {
   claim succeeds == is_fenced(code)
   claim terminates
+  claim never panics
   claim never allocates
 
   // It makes one pass. It takes the bundles in order, each once, and decodes nothing outside them.
