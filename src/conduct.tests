@@ -5,15 +5,17 @@ import ./studio
 const mirror: [u8] = embed "../examples/mirror.s"
 const rain: [u8] = embed "../examples/rain.s"
 
-// Runs the plugin until it stops, and returns false as soon as it misbehaves.
+// Runs the plugin until it stops, and returns false if it misbehaves or leaves a code address on
+// the canvas.
 fn keeps_to_the_rules(source: Str) -> Bool {
   code = assembler.assemble(source)
   var running = studio.first_machine(copy "(a /\n         <b".bytes), marks = Marks.new()
-  loop {
-    instruction = isa.decode(code[running.pc - layout.code_start..]) else return true
+  while isa.decode(code[running.pc - layout.code_start..]) is some(instruction) {
     if not marks.follow(instruction, running.registers) { return false }
-    if running.step(code) is not none { return true }
+    if running.step(code) is not none { break }
   }
+
+  marks.bytes[..running.memory.drawing.size].all(mark => mark is :plain)
 }
 
 test "the sound example behaves, and the faulty one doesn't" {
@@ -59,4 +61,9 @@ test "a plugin misbehaves if it looks into a code address, makes one up, or stor
   )
 
   expect not keeps_to_the_rules(with_address(use))
+}
+
+test "a code address may pass through the canvas, but not stay on it" {
+  expect keeps_to_the_rules(with_address("store32 [r2], r4\nstore32 [r2], r1"))
+  expect not keeps_to_the_rules(with_address("store32 [r2], r4"))
 }
