@@ -49,7 +49,7 @@ Code is packed into aligned bundles of 32 bytes, and every jump lands on the sta
     store8 [r15], r2          ; was store8 [r1], r2
     store8 [r15+1], r3        ; was store8 [r1+1], r3, and shares the mask
 
-The rewriter leaves a mask out if, within the bundle, the address is a safe constant, the plugin has masked it itself, or it's a constant distance from one that was just masked. The verifier (src/core/verifier.stet) uses none of the rewriter's code, and the compiler refuses an import from outside its folder. It tracks which bits of each register are known, and forgets them at each bundle's start. It checks a full 16 MiB plugin in about 30 ms.
+The rewriter leaves a mask out if, within the bundle, the plugin has set the register to a safe constant or masked it itself. A store also shares the last store's mask if it's nearby and has the same base register, even after a constant was added to that. The verifier (src/core/verifier.stet) uses none of the rewriter's code, and the compiler refuses an import from outside its folder. It tracks which bits of each register are known, and forgets them at each bundle's start. It checks a full 16 MiB plugin in about 30 ms.
 
 ## What's proved
 
@@ -73,7 +73,7 @@ And these hold of the verifier and the commands.
 
 - The verifier's answer depends on the bytes alone, and it never panics or allocates.
 - It makes one pass. It takes the bundles in order, each once, and decodes each instruction once, apart from one that it's about to reject. That's a proof about decoding, so it wouldn't notice a loop that read the bytes some other way.
-- `verify` only says "accepted" of code that the verifier accepts, and `rewrite` only saves the rewritten form of the bytes that it read.
+- `verify` only says "accepted" if the verifier accepts the whole file that it was given. `rewrite` only saves the rewritten form of its file, only to `--out`, and has done so if it succeeds.
 - `run` only runs code that the verifier accepts, unless it's given `--unchecked`. No other command runs any.
 - Decoding an instruction undoes encoding it.
 
@@ -82,7 +82,7 @@ And these hold of the verifier and the commands.
 - That the machine does what the tables above say. The proofs take it and the decoder as they are.
 - That the rewriter does leave out the masks that "The fence" lists.
 - That examples/mirror.s and the generated plugins behave, in the proof's sense.
-- The assembler, the listing, the messages, which fault the verifier reports, and that `run` prints the canvas.
+- The assembler, the listing, the messages, the exit codes, which fault the verifier reports, and that `run` prints the canvas.
 
 ## How the proof of the same result is laid out
 
