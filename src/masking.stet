@@ -135,6 +135,7 @@ pub proof fn packed_code_runs(
   at_group = at_offset(before, start)
   ready = at_offset(masked(before, group.mask), start + group.mask_size())
 
+  // One pad may finish the bundle, and another push a call to the end of its own.
   padding_runs(code, cursor.at, cursor.with_room(group).at, before)
   padding_runs(code, cursor.with_room(group).at, start, in_bundle)
 
