@@ -5,6 +5,7 @@
 import core/isa { Instruction, Register }
 import core/layout { bundle_size }
 import core/verifier
+import ./checks
 import ./hints
 import ./original { is_start }
 import ./packer { MaskCounts, Packer }
@@ -20,6 +21,9 @@ pub table Reason  | message: Str {
 // Why the code can't be rewritten, and how far into it that was found.
 pub data Refusal { offset: Size, reason: Reason }
 
+// The ordinary form bends a stray store or jump into the plugin's region. The strict one stops.
+pub type Form = ordinary | strict
+
 pub data Rewritten { code: List<u8>, masks: MaskCounts }
 
 // What's at an offset in the original code. A landing is an instruction that some other names.
@@ -30,7 +34,7 @@ type Bundle = Int where 0 <= it <= layout.max_code_size / bundle_size
 // The bundle that each landing has moved to, by its original address.
 type Moves = Map<u32, Bundle>
 
-pub fn rewrite(code: [u8]) -> Rewritten fails Refusal {
+pub fn rewrite(code: [u8], form: Form = :ordinary) -> Rewritten fails Refusal {
   claim if succeeds { verifier.is_fenced(result.code) }
   claim if succeeds { is_translation(result.code, code) }  // fidelity.stet goes on from this.
   claim if succeeds { code.size <= layout.max_code_size }
@@ -48,8 +52,8 @@ pub fn rewrite(code: [u8]) -> Rewritten fails Refusal {
 
   // The packer's layout doesn't depend on any target. So the first pass, with every landing still
   // in bundle 0, finds where each one goes, and the second writes that in.
-  _ = pack(code, places, edit moves)
-  packed = pack(code, places, edit moves)
+  _ = pack(code, form, places, edit moves)
+  packed = pack(code, form, places, edit moves)
   Rewritten { code: packed.code, masks: packed.masks }
 }
 
@@ -115,7 +119,7 @@ fn mark_landings(code: [u8], edit places: [Place]) -> Moves fails Refusal {
   moves
 }
 
-fn pack(code: [u8], places: [Place], edit moves: Moves) -> Packer fails Refusal {
+fn pack(code: [u8], form: Form, places: [Place], edit moves: Moves) -> Packer fails Refusal {
   proved require code.size <= layout.max_code_size, original.is_well_formed(code)
   proved require marks(places, code, code.size), lists(moves, places)
   spec was_settled = are_settled(old moves, code, code.size + 1)  // as it is in the second pass
@@ -158,6 +162,15 @@ fn pack(code: [u8], places: [Place], edit moves: Moves) -> Packer fails Refusal 
     instruction = instruction_at(code, at)
     prove if instruction.target() is some(target) {
       original.is_landing(code, target - layout.code_start) and moves.has(target)
+    }
+
+    if form is :strict and checks.aim_of(instruction) is some(aim) {
+      // A check branches to the bundle after its own, which has to be in the code space.
+      if packed.code.size.round_up(bundle_size) >= layout.max_code_size {
+        fail Refusal { offset: at, reason: :too_large }
+      }
+
+      packed.add_check(aim)
     }
 
     spec aligned = packed.code

@@ -28,6 +28,39 @@ test "each target moves to the start of a bundle" {
   expect rewritten("") == []
 }
 
+test "a strict form has a bundle that checks each store and indirect jump" {
+  expected = """
+    set r1, 0x20000000
+    pad 26
+    add r15, r1, 0x60000004
+    shr r15, r15, 31
+    mul r15, r15, 0x20fffff9
+    blt r1, r15, store
+    trap
+    load32 r15, [r1+4]
+    pad 3
+    store: add r15, r1, 4
+    and r15, r15, 0x00ffffff
+    or r15, r15, 0x20000000
+    store32 [r15], r2
+    pad 10
+    sub r15, r3, 0x10000000
+    and r15, r15, 0x00ffffe0
+    add r15, r15, 0x10000000
+    beq r3, r15, leave
+    trap
+    move r15, r3
+    pad 5
+    leave: and r15, r3, 0x00ffffe0
+    or r15, r15, 0x10000000
+    jump r15
+    pad 18
+    """
+
+  code = assembler.assemble("set r1, 0x20000000\nstore32 [r1+4], r2\njump r3")
+  expect rewrite(code, :strict).code == assembler.assemble(expected)
+}
+
 test "a call returns to the instruction after it" {
   call = each("call f", "address r4, f\ncall r4")
   outcome = studio.run(rewritten("{call}\nadd r3, r3, 1\nhalt\nf: set r3, 10\njump r14"), [], 100)
@@ -48,6 +81,12 @@ test "two places with only a pad between them are still told apart" {
 test "a store to the drawing lands in the plugin's own data" {
   outcome = studio.run(rewritten("store8 [r0+1], r1\nhalt"), [7, 7], 100)
   expect outcome.machine.memory.drawing == [7, 7] and outcome.canvas() == [7, 2]
+}
+
+test "a store to the drawing stops a strict form" {
+  code = rewrite(assembler.assemble("store8 [r0+1], r1\nhalt"), :strict).code
+  outcome = studio.run(code, [7, 7], 100)
+  expect outcome.stop == :trapped and outcome.canvas() == [7, 7]
 }
 
 test "a jump past a mask lands before it" {
@@ -147,7 +186,7 @@ fn expect_same_result(code: [u8]) {
 }
 
 test "any bytes are refused, or rewritten to code that's accepted" (code: List<u8>) {
-  verifier.verify((rewrite(code) catch _ { return }).code)
+  verifier.verify((rewrite(code, each(Form.all)) catch _ { return }).code)
 }
 
 test "any instructions with proper targets are rewritten, and accepted" (
@@ -169,13 +208,13 @@ test "any instructions with proper targets are rewritten, and accepted" (
     })
   }
 
-  verifier.verify(rewrite(code).code)
+  verifier.verify(rewrite(code, each(Form.all)).code)
 }
 
 test "a plugin that behaves gives the same result after it's rewritten" (seed: u32) {
   code = assembler.assemble(random_plugins.source(seed, is_faulty: false))
   before = studio.run_unchecked(code, [1, 2, 3], 100_000)
-  after = studio.run(rewrite(code).code, [1, 2, 3], 100_000)
+  after = studio.run(rewrite(code, each(Form.all)).code, [1, 2, 3], 100_000)
   expect before.stop == :halted and after.stop == :halted
   expect after.machine.memory == before.machine.memory
 
