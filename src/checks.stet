@@ -5,11 +5,18 @@
 // After the trap is a note of what was checked, which never runs. That writes the scratch register
 // in a way that neither a plugin nor a mask does.
 import core/isa { Access, Instruction, Register }
-import core/layout
+import core/layout { bundle_size }
 import ./hints { scratch }
+import ./machine { Machine, address_of }
 
 // What a check tests.
 pub type Aim = store(Access) | jump(Register)
+
+// Where a store or a jump that failed its check would have gone.
+pub type Stray = store(address: u32) | jump(target: u32)
+
+// How far into its bundle a check has its trap.
+const trap_offset = 24
 
 pub fn aim_of(instruction: Instruction) -> Aim? {
   match instruction {
@@ -46,5 +53,31 @@ pub fn instructions(aim: Aim, next: u32) -> [Instruction; 6] {
       :trap,
       :move(scratch, register),
     ]
+  }
+}
+
+// Returns what strayed, if the machine is at the trap of a check. Only a whole check counts, read
+// from the start of its bundle, so no register or constant can pass another trap off as one.
+pub fn stray_at(code: [u8], stopped: Machine) -> Stray? {
+  at = Int(stopped.pc) - layout.code_start
+  if not (0 <= at < min(code.size, layout.max_code_size)) or at % bundle_size != trap_offset {
+    return none
+  }
+
+  aim: Aim = match try isa.decode(code[at + 1..]) {
+    :load(_, access) => :store(access)
+    :move(_, register) => :jump(register)
+    else => return none
+  }
+
+  var read_to = at - trap_offset
+  for instruction in instructions(aim, u32(layout.code_start + read_to + bundle_size)) {
+    if isa.decode(code[read_to..]) != instruction { return none }
+    read_to += instruction.size()
+  }
+
+  match aim {
+    :store(access) => :store(address_of(access, stopped.registers))
+    :jump(register) => :jump(stopped.registers[register])
   }
 }

@@ -6,6 +6,7 @@ import io
 import core/layout
 import core/verifier
 import ./assembler
+import ./checks
 import ./listing
 import ./machine
 import ./rewriter
@@ -25,14 +26,20 @@ claim never uses Stdout except [list, verify, run, cli.read, cli.report]
 // Confines a plugin's stores and jumps to its own region.
 type Command =
   | assemble(source: cli.File, Output)  // turn assembly text into a plugin
-  | list(plugin: cli.File)  // print a plugin's instructions
-  | rewrite(plugin: cli.File, Output)  // mask a plugin's stores and jumps, and pack it into bundles
+  | list(plugin: cli.File)              // print a plugin's instructions
+  // mask a plugin's stores and jumps, and pack it into bundles
+  | rewrite(plugin: cli.File, RewriteOptions)
   | verify(plugin: cli.File)  // check that a plugin is fenced in
   // verify a plugin, and run it on a drawing
   | run(plugin: cli.File, drawing: cli.File, RunOptions)
 
 data Output {
   out: cli.File,  // where to write the plugin
+}
+
+data RewriteOptions {
+  out: cli.File,  // where to write the plugin
+  strict: Bool,   // stop the plugin at its first stray store or jump, and don't bend it
 }
 
 data RunOptions {
@@ -43,6 +50,7 @@ data RunOptions {
 Command is cli.Cli
 RunOptions is cli.Cli
 Output is cli.Cli { out as "-o --out" }
+RewriteOptions is cli.Cli { out as "-o --out" }
 
 // The input can't be used, or the plugin didn't finish cleanly. The command exits with 1.
 type Refused { message: Text }
@@ -60,7 +68,7 @@ fn list(plugin: cli.File) {
   io.with_stdout(add => listing.write(code, add))
 }
 
-fn rewrite(plugin: cli.File, out: cli.File) {
+fn rewrite(plugin: cli.File, out: cli.File, form: rewriter.Form) {
   // What's saved is what the rewriter made of the plugin's file, so the verifier accepts it.
   claim before io.save(to, saved, _) {
     to == out.path() and verifier.is_fenced(saved) and any io.read(from, _) returned code {
@@ -71,7 +79,7 @@ fn rewrite(plugin: cli.File, out: cli.File) {
   claim if succeeds { io.save returned _ }
 
   code = read_plugin(plugin)
-  rewritten = rewriter.rewrite(code) catch refusal {
+  rewritten = rewriter.rewrite(code, form) catch refusal {
     fail Refused {
       message: "{plugin.text()}: can't rewrite {address_text(refusal.offset)}: {refusal.reason.message}",
     }
@@ -116,7 +124,7 @@ fn run(plugin: cli.File, drawing_file: cli.File, options: RunOptions) {
     studio.run(code, drawing, max_steps) catch rejection { fail rejected(plugin, rejection) }
   }
 
-  if trouble(outcome, drawing) is some(message) {
+  if trouble(code, outcome, drawing) is some(message) {
     fail Refused { message: "{plugin.text()}: {message}" }
   }
 
@@ -124,7 +132,7 @@ fn run(plugin: cli.File, drawing_file: cli.File, options: RunOptions) {
 }
 
 // Says what went wrong in a run, or returns none if the plugin halted and did no harm.
-fn trouble(outcome: studio.Outcome, drawing: [u8]) -> Text? {
+fn trouble(code: [u8], outcome: studio.Outcome, drawing: [u8]) -> Text? {
   var overwritten = 0
   for at, byte in outcome.machine.memory.drawing { overwritten += Int(byte != drawing[at]) }
   if overwritten > 0 {
@@ -133,7 +141,11 @@ fn trouble(outcome: studio.Outcome, drawing: [u8]) -> Text? {
 
   cause = match outcome.stop {
     some(:halted) => return none
-    some(:trapped) => "it reached a trap"
+    some(:trapped) => match checks.stray_at(code, outcome.machine) {
+      some(:store(address)) => "stray store to {address.hex(8)}"
+      some(:jump(target)) => "stray jump to {target.hex(8)}"
+      none => "it reached a trap"
+    }
     some(:bad_instruction) => "this isn't an instruction"
     some(:left_code_space) => "this is outside its code space"
     some(:bad_load(address)) => "it can't load from {address.hex(8)}"
@@ -177,7 +189,8 @@ fn perform(command: Command) {
   match command {
     :assemble(source, output) => assemble(source, output.out)
     :list(plugin) => list(plugin)
-    :rewrite(plugin, output) => rewrite(plugin, output.out)
+    :rewrite(plugin, options) =>
+      rewrite(plugin, options.out, if options.strict { :strict } else { :ordinary })
     :verify(plugin) => verify(plugin)
     :run(plugin, drawing, options) => run(plugin, drawing, options)
   }

@@ -93,6 +93,76 @@ test "run says why a plugin stopped" with scenarios {
   })
 }
 
+// The drawing's first letter picks a fault.
+const four_faults = """
+  load8 r3, [r0]
+  set r4, 42
+  call paint
+  set r5, 97
+  bne r3, r5, not_a
+  store8 [r0+1], r4
+  not_a: set r5, 98
+  bne r3, r5, not_b
+  store8 [r2], r4
+  store8 [r2-1], r4
+  not_b: set r5, 99
+  bne r3, r5, not_c
+  call r3
+  not_c: set r5, 100
+  bne r3, r5, done
+  load8 r4, [r3+4]
+  done: halt
+  paint: store32 [r13-4], r14
+  add r6, r2, r1
+  store8 [r2+1], r4
+  store8 [r6-2], r4
+  load32 r14, [r13-4]
+  jump r14
+  """
+
+// Saves the source's plugin as "raw", and a rewritten form of it as "plugin".
+fn save_rewritten(source: Str, options: Str) {
+  write_file("raw", assembler.assemble(source))
+  expect run_command("rewrite {options} raw -o plugin").exit_code == 0
+}
+
+fn run_on(drawing: Str, options: Str = "") -> CommandResult {
+  write_file("drawing", drawing)
+  run_command("run plugin drawing {options}")
+}
+
+test "rewrite --strict has the same summary and refusals" with scenarios {
+  with_tool(() => {
+    write_file("raw", assembler.assemble("store8 [r1], r2"))
+    expect run_command("rewrite --strict raw -o strict")
+      == CommandResult { stderr: "4 bytes became 2 bundles, with 1 mask added and 0 omitted\n" }
+    expect run_command("verify strict") == CommandResult { stdout: "accepted: 2 bundles\n" }
+
+    write_file("bad", assembler.assemble(each("bytes 255", "set r15, 1", "jump 0x10000001")))
+    refused = run_command("rewrite bad -o unused")
+    expect refused.exit_code == 1 and run_command("rewrite --strict bad -o unused") == refused
+    expect read_file_bytes("unused") is none
+  })
+}
+
+test "a strict form stops at its first stray, and says where that was aimed" with scenarios {
+  with_tool(() => {
+    save_rewritten(four_faults, "--strict")
+    expect run_on("sound\n") == CommandResult { stdout: "s*un*\n" }
+    expect run_on("apple\n") == refusal("stopped at 10000058: stray store to 40000001")
+    expect run_on("berry\n") == refusal("stopped at 100000f8: stray store to 1fffffff")
+    expect run_on("cocoa\n") == refusal("stopped at 10000158: stray jump to 00000063")
+    expect run_on("dates\n") == refusal("stopped at 1000018c: it can't load from 00000068")
+  })
+}
+
+test "an ordinary form still bends a stray store" with scenarios {
+  with_tool(() => {
+    save_rewritten(four_faults, "")
+    expect run_on("apple\n") == CommandResult { stdout: "a*pl*\n" }
+  })
+}
+
 test "a missing file or a wrong command line exits with 2" with scenarios {
   with_tool(() => {
     expect run_command("assemble x.s -o x")

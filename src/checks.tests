@@ -1,0 +1,77 @@
+import ./assembler
+import ./rewriter { Form }
+import ./studio
+
+// Runs a form of the plugin, and returns what strayed.
+fn stray_in(source: Str, form: Form = :strict) -> Stray? {
+  code = rewriter.rewrite(assembler.assemble(source), form).code
+  stray_at(code, studio.run(code, [7, 7], 1000).machine)
+}
+
+fn store_at(address: u32, offset: i16, bits: Int) -> Text {
+  sign = if offset < 0 { "" } else { "+" }
+  "set r3, {address -% u32.wrap(offset)}\nstore{bits} [r3{sign}{offset}], r1\nhalt"
+}
+
+const offsets: [i16; 5] = [0, 1, -1, 32_767, -32_768]
+
+test "a store is stray if any of its bytes is outside the data" {
+  outside = each(0, 0x1000_0000, 0x1fff_ffff, 0x2100_0000, 0x4000_0001, 0xa000_0000, 0xffff_ffff)
+  expect stray_in(store_at(u32(outside), each(offsets), each(8, 32))) == :store(u32(outside))
+}
+
+test "a word that straddles an end of the data is stray" {
+  address = u32(each(0x1fff_fffd, 0x20ff_fffd, 0x20ff_fffe, 0x20ff_ffff))
+  expect stray_in(store_at(address, each(offsets), 32)) == :store(address)
+}
+
+test "a store at either end of the data isn't stray" {
+  (address, bits) = each((0x2000_0000, 8), (0x2000_0000, 32), (0x20ff_ffff, 8), (0x20ff_fffc, 32))
+  expect stray_in(store_at(u32(address), each(offsets), bits)) is none
+}
+
+test "a store that could share the last one's mask is still checked" {
+  expect stray_in("store8 [r2], r1\nstore8 [r2-1], r1\nhalt") == :store(0x1fff_ffff)
+}
+
+test "a jump or a call is stray unless it's to the start of a bundle in the code space" {
+  jump = each("jump r3", "call r3", "move r14, r3\ncall r14")
+  for target in [0, 0x63, 0x0fff_ffe0, 0x1000_0001, 0x1000_0010, 0x1100_0000, 0x9000_0000] {
+    expect stray_in("set r3, {target}\n{jump}") == :jump(u32(target))
+  }
+
+  for target in [0x1000_0000, 0x1000_1000, 0x10ff_ffe0] {
+    expect stray_in("set r3, {target}\n{jump}") is none
+  }
+}
+
+test "a wrong jump into the middle of a strict form makes no sound store look stray" {
+  source = "set r3, {layout.code_start + each(0..8) * bundle_size}\njump r3"
+  expect stray_in("{source}\nstore8 [r2], r1\nstore32 [r13-4], r1\ntrap") is none
+}
+
+// A check of `[r0]` that goes on to the second bundle, as it would be written by hand.
+const check_of_r0 = """
+  add r15, r0, 0x60000000
+  shr r15, r15, 31
+  mul r15, r15, 0x21000000
+  blt r0, r15, 0x10000020
+  trap
+  load8 r15, [r0]
+  pad 3
+  halt
+  """
+
+test "a plugin's own trap isn't stray, even in a copy of a check" {
+  expect stray_in(check_of_r0.replace("r15", "r14"), each(Form.all)) is none
+}
+
+test "a trap in code that was fenced by hand is only stray if it's in a whole check" {
+  (part, changed) = each(("0x60000000", "0x6000"), ("shr", "shl"), ("blt", "beq"), ("[r0]", "[r1]"))
+  whole = assembler.assemble(check_of_r0)
+  expect stray_at(whole, studio.run_unchecked(whole, [], 100).machine) == :store(0x4000_0000)
+
+  code = assembler.assemble(check_of_r0.replace(part, changed))
+  outcome = studio.run_unchecked(code, [], 100)
+  expect outcome.stop == :trapped and stray_at(code, outcome.machine) is none
+}
