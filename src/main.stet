@@ -3,6 +3,7 @@ must be proved
 
 import cli
 import io
+import core/isa
 import core/layout
 import core/verifier
 import ./assembler
@@ -43,8 +44,9 @@ data RewriteOptions {
 }
 
 data RunOptions {
-  unchecked: Bool,   // skip the verifier, to see what a faulty plugin does without the fence
-  max_steps: Size?,  // stop the plugin after this many instructions
+  unchecked: Bool,      // skip the verifier, to see what a faulty plugin does without the fence
+  max_steps: Size?,     // stop the plugin after this many instructions
+  original: cli.File?,  // the plugin before rewriting, to say where in that a run stopped
 }
 
 Command is cli.Cli
@@ -54,6 +56,9 @@ RewriteOptions is cli.Cli { out as "-o --out" }
 
 // The input can't be used, or the plugin didn't finish cleanly. The command exits with 1.
 type Refused { message: Text }
+
+// A plugin before rewriting, and which of its forms is being run.
+type Original { code: List<u8>, form: rewriter.Form }
 
 fn assemble(source: cli.File, out: cli.File) {
   code = assembler.assemble(io.read_text(source.path())) catch assembler.Mistake(mistake) {
@@ -115,7 +120,7 @@ fn run(plugin: cli.File, drawing_file: cli.File, options: RunOptions) {
     options.unchecked or verifier.is_fenced(running)
   }
 
-  code = read_plugin(plugin)
+  (code, original) = read_with_original(plugin, options.original)
   drawing = read_at_most(drawing_file, studio.max_drawing_size)
   max_steps: Int = options.max_steps else Int.max_value()
   outcome = if options.unchecked {
@@ -125,7 +130,8 @@ fn run(plugin: cli.File, drawing_file: cli.File, options: RunOptions) {
   }
 
   if trouble(code, outcome, drawing) is some(message) {
-    fail Refused { message: "{plugin.text()}: {message}" }
+    place = if original is some(it) { "\n{place_in(it, outcome.machine.pc)}" } else { "" }
+    fail Refused { message: "{plugin.text()}: {message}{place}" }
   }
 
   io.with_stdout(add => add(outcome.canvas()))
@@ -156,6 +162,18 @@ fn trouble(code: [u8], outcome: studio.Outcome, drawing: [u8]) -> Text? {
   "stopped at {outcome.machine.pc.hex(8)}: {cause}"
 }
 
+// Says which of the original's instructions an address in its rewritten form belongs to.
+fn place_in(original: Original, address: u32) -> Text {
+  offset = Int(address) - layout.code_start
+  origin = rewriter.origin_of(original.code, original.form, offset) catch _ {
+    panic("form_of has rewritten this code")
+  }
+
+  at = origin else return "past the end of the original"
+  instruction = isa.decode(original.code[at..]) else panic("an origin is an instruction")
+  "in the original at {address_text(at)}: {listing.instruction_text(instruction)}"
+}
+
 fn rejected(plugin: cli.File, rejection: verifier.Rejection) -> Refused {
   address = address_text(rejection.offset)
   Refused { message: "{plugin.text()}: rejected at {address}: {rejection.reason.message}" }
@@ -168,6 +186,23 @@ fn bundles_text(code: [u8]) -> Text {
 }
 
 fn read_plugin(plugin: cli.File) -> List<u8> { read_at_most(plugin, layout.max_code_size) }
+
+// Reads a plugin, and any file that it's meant to have been rewritten from.
+fn read_with_original(plugin: cli.File, original: cli.File?) -> (List<u8>, Original?) {
+  file = original else return (read_plugin(plugin), none)
+  rewritten = read_plugin_if_it_fits(plugin)
+  if read_plugin_if_it_fits(file) is some(source)
+      and rewritten is some(code)
+      and rewriter.form_of(code, source) is some(form) {
+    return (code, Original { code: source, form })
+  }
+
+  fail Refused { message: "{plugin.text()}: it wasn't rewritten from {file.text()}" }
+}
+
+fn read_plugin_if_it_fits(plugin: cli.File) -> List<u8>? {
+  read_plugin(plugin) catch Refused(_) { return none }
+}
 
 fn read_at_most(file: cli.File, max_bytes: Size) -> List<u8> {
   io.read(file.path(), max_bytes: max_bytes) catch io.Error { reason: :too_large, .. } {

@@ -163,6 +163,96 @@ test "an ordinary form still bends a stray store" with scenarios {
   })
 }
 
+test "--original names the instruction that stopped a run, and leaves the rest as it was"
+    with scenarios {
+  (form, drawing, place) = each(
+    ("--strict", "apple\n", "1000001b: store8 [r0+1], r4"),
+    ("--strict", "berry\n", "1000002f: store8 [r2-1], r4"),
+    ("--strict", "cocoa\n", "1000003f: call r3"),
+    ("--strict", "dates\n", "1000004d: load8 r4, [r3+4]"),
+    ("", "dates\n", "1000004d: load8 r4, [r3+4]"),
+  )
+
+  with_tool(() => {
+    save_rewritten(four_faults, form)
+    expect run_on("sound\n", "--original raw") == CommandResult { stdout: "s*un*\n" }
+    expect run_on(drawing, "--original raw {each("", "--unchecked")}") == CommandResult {
+      exit_code: 1,
+      stderr: "{run_on(drawing).stderr}in the original at {place}\n",
+    }
+  })
+}
+
+test "--original tells a plugin's own trap from running past its end" with scenarios {
+  (source, place) = each(
+    ("store8 [r2], r1\ntrap", "in the original at 10000004: trap"),
+    ("store8 [r2], r1", "past the end of the original"),
+    ("jump end\nhalt\nend:", "past the end of the original"),
+    ("set r3, 0x10ffffe0\njump r3", "past the end of the original"),
+    ("", "past the end of the original"),
+  )
+
+  with_tool(() => {
+    save_rewritten(source, each("", "--strict"))
+    expect run_on("ink", "--original raw").stderr.ends_with(": it reached a trap\n{place}\n")
+  })
+}
+
+test "when the steps run out, --original names the instruction that's under way or due"
+    with scenarios {
+  // Each instruction, and how many steps it has with its padding, its check and its mask.
+  (form, store_steps) = each(("", 3), ("--strict", 8))
+  owners = [
+    ("in the original at 10000000: pad 2", 1),
+    ("in the original at 10000002: store8 [r2], r1", store_steps),
+    ("in the original at 10000006: call 0x1000000b", 2),
+    ("in the original at 1000000b: move r3, r1", 1),
+    ("in the original at 1000000d: bne r3, r1, 0x1000000d", 2),
+    ("past the end of the original", 2),
+  ]
+
+  with_tool(() => {
+    save_rewritten("pad 2\nstore8 [r2], r1\ncall f\nf: move r3, r1\ng: bne r3, r1, g", form)
+    var steps = 0
+    for (place, count) in owners {
+      for _ in 0..count {
+        expect run_on("ink", "--original raw --max-steps {steps}").stderr
+          .ends_with(": it used up its {steps.with_noun("step", "steps")}\n{place}\n")
+        steps += 1
+      }
+    }
+  })
+}
+
+test "--original runs nothing that wasn't rewritten from the file" with scenarios {
+  options = "--original raw {each("", "--unchecked")}"
+  unrelated = refusal("it wasn't rewritten from raw")
+  with_tool(() => {
+    save_rewritten("store8 [r2], r1\nhalt", each("", "--strict"))
+    code = read_file_bytes("plugin") else panic("it was saved")
+
+    // These differ in a pad's filling, by a bundle of traps, and by not being fenced at all.
+    for changed in [
+      code[..code.size - 1] + [1],
+      code + List.filled(32, 0),
+      assembler.assemble("store8 [r2], r1\nhalt"),
+    ] {
+      write_file("plugin", changed)
+      expect run_on("ink", options) == unrelated
+    }
+
+    // One is another plugin, and the other can't be rewritten.
+    write_file("plugin", code)
+    for other in ["halt", "bytes 255"] {
+      write_file("raw", assembler.assemble(other))
+      expect run_on("ink", options) == unrelated
+    }
+
+    expect run_on("ink", "--original missing")
+      == CommandResult { exit_code: 2, stderr: "fence: missing: no such file or folder\n" }
+  })
+}
+
 test "a missing file or a wrong command line exits with 2" with scenarios {
   with_tool(() => {
     expect run_command("assemble x.s -o x")
