@@ -1,4 +1,6 @@
 import ./assembler
+import ./conduct { Marks }
+import ./random_plugins
 import ./rewriter { Form }
 import ./studio
 
@@ -74,4 +76,53 @@ test "a trap in code that was fenced by hand is only stray if it's in a whole ch
   code = assembler.assemble(check_of_r0.replace(part, changed))
   outcome = studio.run_unchecked(code, [], 100)
   expect outcome.stop == :trapped and stray_at(code, outcome.machine) is none
+}
+
+// Runs a plugin as it is, and returns the offset and the address of its first store that has a byte
+// outside the data. It's none if the plugin stops or misbehaves before that.
+fn first_stray_store(code: [u8], drawing: studio.Drawing) -> (Int, u32)? {
+  var raw = studio.first_machine(drawing), marks = Marks.new()
+  loop {
+    at = Int(raw.pc) - layout.code_start
+    instruction = try isa.decode(code[at..])
+    if instruction is :store(access, _) {
+      address = address_of(access, raw.registers)
+      if address < 0x2000_0000 or Int(address) + access.width.size > 0x2100_0000 {
+        return (at, address)
+      }
+    }
+
+    if not marks.follow(instruction, raw.registers) or raw.step(code) is not none { return none }
+  }
+}
+
+test "faulty plugins are stopped at their first stray store" {
+  drawing = List.filled(64, u8(0xaa))
+  var caught = 0
+  for seed in 0..50 {
+    code = assembler.assemble(random_plugins.source(seed, is_faulty: true))
+    (at, address) = first_stray_store(code, drawing) else continue
+    strict = rewriter.rewrite(code, :strict).code
+    stopped = studio.run(strict, drawing, 100_000).machine
+    expect stray_at(strict, stopped) == :store(address)
+    expect rewriter.origin_of(code, :strict, Int(stopped.pc) - layout.code_start) == at
+    caught += 1
+  }
+
+  expect caught >= 20
+}
+
+test "an ordinary form has no place that would be called stray" (seed: u32) {
+  source = random_plugins.source(seed, is_faulty: true).replace("store8 [r0", "trap\nstore8 [r0")
+  code = rewriter.rewrite(assembler.assemble(source)).code
+  var anywhere = Machine {
+    registers: [0; 16],
+    pc: 0,
+    memory: machine.Memory { plugin_data: [], drawing: [] },
+  }
+
+  for at in 0..code.size {
+    anywhere.pc = u32(layout.code_start + at)
+    expect stray_at(code, anywhere) is none
+  }
 }

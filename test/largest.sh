@@ -28,21 +28,44 @@ cmp drawing result
 "$PROGRAM" assemble fenced.s -o again
 cmp fenced again
 
+# In a strict form each store takes two bundles, and the pad fills the one that's left. The last
+# store strays.
+awk 'BEGIN { for (i = 0; i < 262142; i++) print "store8 [r2], r1"; print "store8 [r0], r1" }' > stores.s
+echo 'pad 31' | cat stores.s - > full.s
+"$PROGRAM" assemble full.s -o full
+"$PROGRAM" rewrite --strict full -o strict
+[ "$("$PROGRAM" verify strict)" = "accepted: 524,287 bundles" ]
+expect_refusal 'stray store to 40000000' run strict drawing --original full
+grep -qxF 'in the original at 100ffff8: store8 [r0], r1' err
+
+# Neither leaves room for another store: one has a bundle for its check, and the other has none.
+for source in stores.s full.s; do
+  echo 'store8 [r2], r1' | cat $source - > more.s
+  "$PROGRAM" assemble more.s -o more
+  "$PROGRAM" rewrite more -o ordinary
+  expect_refusal "with its masks, the code doesn't fit" rewrite --strict more -o unused
+  expect_refusal 'past the end of the original' run ordinary drawing --original more
+done
+
 # The most instructions that there can be.
 head -c $max_code /dev/zero > traps
 "$PROGRAM" rewrite traps -o same
 cmp traps same
 "$PROGRAM" verify traps
+expect_refusal 'in the original at 10000000: trap' run same drawing --original traps
 
 echo 'call a0' | cat - calls.s > more.s
 "$PROGRAM" assemble more.s -o more
 expect_refusal "with its masks, the code doesn't fit" rewrite more -o unused
+expect_refusal "with its masks, the code doesn't fit" rewrite --strict more -o unused
 
 echo halt >> fenced.s
 expect_refusal "the code doesn't fit" assemble fenced.s -o unused
 
 echo >> traps
 expect_refusal 'only has room for 16,777,184 bytes' verify traps
+expect_refusal "same: it wasn't rewritten from traps" run same drawing --original traps
+expect_refusal "traps: it wasn't rewritten from same" run traps drawing --original same
 
 echo >> drawing
 expect_refusal 'only has room for 8,388,608 bytes' run fenced drawing
