@@ -9,6 +9,9 @@ import core/layout { bundle_size }
 import ./hints { scratch }
 import ./machine { Machine, address_of }
 
+// The ordinary form bends a stray store or jump into the plugin's region. The strict one stops.
+pub type Form = ordinary | strict
+
 // What a check tests.
 pub type Aim = store(Access) | jump(Register)
 
@@ -18,7 +21,9 @@ pub type Stray = store(address: u32) | jump(target: u32)
 // How far into its bundle a check has its trap.
 const trap_offset = 24
 
-pub fn aim_of(instruction: Instruction) -> Aim? {
+// Returns what this form checks before the instruction, if anything.
+pub fn aim_of(form: Form, instruction: Instruction) -> Aim? {
+  if form is :ordinary { return none }
   match instruction {
     :store(access, _) => :store(access)
     :jump_via(register) | :call_via(register) => :jump(register)

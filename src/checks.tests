@@ -1,7 +1,7 @@
 import ./assembler
 import ./conduct { Marks }
 import ./random_plugins
-import ./rewriter { Form }
+import ./rewriter
 import ./studio
 
 // Runs a form of the plugin, and returns what strayed.

@@ -1,7 +1,7 @@
 // The plugins in examples/, from their source to their result.
 import ./assembler
-import ./checks
-import ./rewriter { Form }
+import ./checks { Form }
+import ./rewriter
 import ./studio
 
 const mirror: [u8] = embed "../examples/mirror.s"

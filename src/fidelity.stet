@@ -5,6 +5,8 @@
 // instruction that the plugin runs, the copy runs what the packer made of it.
 import core/isa { Instruction }
 import core/layout { code_start }
+import ./checking
+import ./checks { Form, aim_of }
 import ./conduct { Marks }
 import ./hints
 import ./machine { Machine, State, after_steps, executed, leads_to, running, stepped }
@@ -16,15 +18,23 @@ import ./studio { Drawing }
 import ./translation { arrival_at, cursor_at, relocated }
 
 // The copy runs what stands for an instruction, and then any padding before a landing. README.md
-// promises this number, so it isn't worked out from `masking.most_steps`.
-pub const slowdown = 7
+// promises these numbers, so they aren't worked out from `masking.most_steps`.
+pub spec fn slowdown(form: Form) -> Int {
+  if form is :strict { 12 } else { 7 }
+}
 
 // A plugin that behaves and stops is accepted once it's rewritten. It stops for the same reason,
 // with the same canvas, and takes at most `slowdown` times as many steps.
-pub proof fn rewriting_keeps_the_result(code: [u8], drawing: Drawing, steps: Int, limit: Int) {
-  require limit >= slowdown * steps, behaves(code, drawing, steps)
+pub proof fn rewriting_keeps_the_result(
+  code: [u8],
+  form: Form,
+  drawing: Drawing,
+  steps: Int,
+  limit: Int,
+) {
+  require limit >= slowdown(form) * steps, behaves(code, drawing, steps)
 
-  claim if rewriter.rewrite(code) returns new
+  claim if rewriter.rewrite(code, form) returns new
       and studio.run_unchecked(code, drawing, steps) returns before
       and before.stop is not none {
     studio.run(new.code, drawing, limit) returns after
@@ -32,9 +42,9 @@ pub proof fn rewriting_keeps_the_result(code: [u8], drawing: Drawing, steps: Int
       and after.canvas() == before.canvas()
   }
 
-  if rewriter.rewrite(code) returns new {
+  if rewriter.rewrite(code, form) returns new {
     start = running(studio.first_machine(drawing))
-    runs_match(new.code, code, Marks.new(), start, start, steps, limit)
+    runs_match(new.code, code, form, Marks.new(), start, start, steps, limit)
   }
 }
 
@@ -53,23 +63,26 @@ spec fn last_marks(code: [u8], marks: Marks, raw: State, steps: Int) -> Marks? {
   last_marks(code, try next_marks(code, marks, raw.machine), stepped(code, raw.machine), steps - 1)
 }
 
-spec fn is_rewriting(new: [u8], code: [u8]) -> Bool {
+spec fn is_rewriting(new: [u8], code: [u8], form: Form) -> Bool {
   code.size <= layout.max_code_size
     and new.size <= layout.max_code_size
     and original.is_well_formed(code)
-    and translation.is_translation(new, code)
+    and translation.is_translation(new, code, form)
 }
 
-spec fn are_in_step(code: [u8], marks: Marks, raw: State, fenced: State) -> Bool {
+spec fn are_in_step(code: [u8], form: Form, marks: Marks, raw: State, fenced: State) -> Bool {
   if raw.stop != fenced.stop { return false }
-  if not memories_match(code, marks, raw.machine.memory, fenced.machine.memory) { return false }
+  if not memories_match(code, form, marks, raw.machine.memory, fenced.machine.memory) {
+    return false
+  }
+
   if raw.stop is not none { return true }
 
   at = raw.machine.pc - code_start
   is_start(code, at)
-    and fenced.machine.pc == code_start + cursor_at(code, at).at
-    and cursor_at(code, at).hints.hold(fenced.machine.registers)
-    and registers_match(code, marks, raw.machine.registers, fenced.machine.registers)
+    and fenced.machine.pc == code_start + cursor_at(code, form, at).at
+    and cursor_at(code, form, at).hints.hold(fenced.machine.registers)
+    and registers_match(code, form, marks, raw.machine.registers, fenced.machine.registers)
 }
 
 // The marks after the plugin's next step, or none if that misbehaves.
@@ -80,86 +93,120 @@ spec fn next_marks(code: [u8], marks: Marks, raw: Machine) -> Marks? {
 }
 
 // The copy's state once it has run what stands for the plugin's next instruction.
-spec fn after_group(new: [u8], code: [u8], raw: Machine, fenced: Machine) -> State {
+spec fn after_group(new: [u8], code: [u8], form: Form, raw: Machine, fenced: Machine) -> State {
   at = raw.pc - code_start
   match instruction_at(code, at) {
     none => stepped(new, fenced)
-    some(instruction) => masking.outcome(cursor_at(code, at), relocated(code, instruction), fenced)
+    some(instruction) => {
+      cursor = cursor_at(code, form, at)
+      aim = aim_of(form, instruction)
+      masking.outcome(
+        cursor.checked(aim),
+        relocated(code, form, instruction),
+        checking.passed(cursor, aim, fenced),
+      )
+    }
   }
 }
 
 // The same, once it has also run any padding after that.
-spec fn caught_up(new: [u8], code: [u8], raw: Machine, fenced: Machine) -> State {
-  state = after_group(new, code, raw, fenced)
+spec fn caught_up(new: [u8], code: [u8], form: Form, raw: Machine, fenced: Machine) -> State {
+  state = after_group(new, code, form, raw, fenced)
   if state.stop is not none { return state }
-  running(at_offset(state.machine, cursor_at(code, stepped(code, raw).machine.pc - code_start).at))
+  running(
+    at_offset(state.machine, cursor_at(code, form, stepped(code, raw).machine.pc - code_start).at)
+  )
 }
 
 // The places that a plugin can get the address of are all entries in the copy.
-proof fn addresses_have_moved(new: [u8], code: [u8], at: Int, instruction: Instruction) {
-  require is_rewriting(new, code), is_start(code, at), instruction_at(code, at) == instruction
+proof fn addresses_have_moved(
+  new: [u8],
+  code: [u8],
+  form: Form,
+  at: Int,
+  instruction: Instruction,
+) {
+  require is_rewriting(new, code, form), is_start(code, at), instruction_at(code, at) == instruction
 
   spec next = end_of(code, at)
-  claim is_start(code, next), cursor_at(code, next).at <= new.size
-  claim arrival_at(code, next) == cursor_at(code, at).after(relocated(code, instruction))
+  claim is_start(code, next), cursor_at(code, form, next).at <= new.size
+  claim arrival_at(code, form, next)
+    == cursor_at(code, form, at)
+      .checked(aim_of(form, instruction))
+      .after(relocated(code, form, instruction))
   claim if instruction.target() is some(target) {
-    has_moved(code, target, translation.new_address(code, target))
+    has_moved(code, form, target, translation.new_address(code, form, target))
   }
 
   claim if instruction is :call(_) | :call_via(_) {
-    arrival_at(code, next) == cursor_at(code, next)
-      and cursor_at(code, next).at % layout.bundle_size == 0
+    arrival_at(code, form, next) == cursor_at(code, form, next)
+      and cursor_at(code, form, next).at % layout.bundle_size == 0
   }
 
   if instruction.target() is some(target) {
     prove original.is_landing(code, target - code_start)
-    translation.cursor_is_inside(code, target - code_start)
+    translation.cursor_is_inside(code, form, target - code_start)
   }
 
   original.next_start(code, at)
-  translation.next_arrival(code, at, relocated(code, instruction))
+  translation.next_arrival(code, form, at, relocated(code, form, instruction))
 }
 
 proof fn group_keeps_up(
   new: [u8],
   code: [u8],
+  form: Form,
   marks: Marks,
   raw: Machine,
   fenced: Machine,
   instruction: Instruction,
 ) {
-  require is_rewriting(new, code), are_in_step(code, marks, running(raw), running(fenced))
+  require is_rewriting(new, code, form),
+    are_in_step(code, form, marks, running(raw), running(fenced))
   require instruction_at(code, raw.pc - code_start) == instruction,
     marks.allow(instruction, raw.registers)
 
   spec at = raw.pc - code_start
-  spec arrival = arrival_at(code, end_of(code, at))
+  spec arrival = arrival_at(code, form, end_of(code, at))
   spec later = matching.marks_after(marks, instruction, raw.registers)
   spec a = executed(raw, instruction)
-  spec b = after_group(new, code, raw, fenced)
-  claim leads_to(new, running(fenced), b, masking.most_steps)
-  claim a.stop == b.stop and memories_match(code, later, a.machine.memory, b.machine.memory)
-  claim a.stop is not none or registers_match(code, later, a.machine.registers, b.machine.registers)
+  spec b = after_group(new, code, form, raw, fenced)
+  claim leads_to(new, running(fenced), b, slowdown(form) - 1)
+  claim a.stop == b.stop and memories_match(code, form, later, a.machine.memory, b.machine.memory)
   claim a.stop is not none
-    or has_moved(code, a.machine.pc, b.machine.pc)
+    or registers_match(code, form, later, a.machine.registers, b.machine.registers)
+  claim a.stop is not none
+    or has_moved(code, form, a.machine.pc, b.machine.pc)
     or a.machine.pc == code_start + end_of(code, at)
       and b.machine.pc == code_start + arrival.at
       and arrival.hints.hold(b.machine.registers)
 
-  addresses_have_moved(new, code, at, instruction)
-  translation.cursor_advances(code, at)
-  moved = relocated(code, instruction)
-  prove translation.is_translated_at(new, code, at)
+  addresses_have_moved(new, code, form, at, instruction)
+  translation.cursor_advances(code, form, at)
+  moved = relocated(code, form, instruction)
+  prove translation.is_translated_at(new, code, form, at)
   prove not original.operands(instruction).has(hints.scratch)
-  prove masking.is_well_aimed(moved, fenced.registers)
-  masking.packed_code_runs(new, cursor_at(code, at), moved, fenced)
-  masking.masks_change_nothing(cursor_at(code, at), moved, fenced)
+
+  // Any check lets the instruction through, and leaves the plugin's registers as they were.
+  aim = aim_of(form, instruction)
+  cursor = cursor_at(code, form, at).checked(aim)
+  ready = checking.passed(cursor_at(code, form, at), aim, fenced)
+  if aim is some(checked) {
+    checking.check_runs(new, cursor_at(code, form, at), checked, fenced)
+  }
+
+  prove registers_match(code, form, marks, raw.registers, ready.registers)
+  prove masking.is_well_aimed(moved, ready.registers)
+  masking.packed_code_runs(new, cursor, moved, ready)
+  machine.leads_on(new, running(fenced), running(ready), b, slowdown(form) - 7, masking.most_steps)
+  masking.masks_change_nothing(cursor, moved, ready)
   matching.execution_matches(
     code,
+    form,
     marks,
     instruction,
     raw,
-    at_offset(fenced, arrival.at - instruction.size()),
+    at_offset(ready, arrival.at - instruction.size()),
   )
 }
 
@@ -167,31 +214,38 @@ proof fn group_keeps_up(
 proof fn copy_keeps_up(
   new: [u8],
   code: [u8],
+  form: Form,
   marks: Marks,
   raw: Machine,
   fenced: Machine,
   later: Marks,
 ) {
-  require is_rewriting(new, code), are_in_step(code, marks, running(raw), running(fenced))
+  require is_rewriting(new, code, form),
+    are_in_step(code, form, marks, running(raw), running(fenced))
   require next_marks(code, marks, raw) == later
 
-  spec next = caught_up(new, code, raw, fenced)
-  claim are_in_step(code, later, stepped(code, raw), next)
-  claim leads_to(new, running(fenced), next, slowdown)
+  spec next = caught_up(new, code, form, raw, fenced)
+  claim are_in_step(code, form, later, stepped(code, raw), next)
+  claim leads_to(new, running(fenced), next, slowdown(form))
 
   at = raw.pc - code_start
-  middle = after_group(new, code, raw, fenced)
+  middle = after_group(new, code, form, raw, fenced)
   if instruction_at(code, at) is some(instruction) {
     masking.instruction_runs(code, at, instruction, raw)
-    addresses_have_moved(new, code, at, instruction)
-    group_keeps_up(new, code, marks, raw, fenced, instruction)
+    addresses_have_moved(new, code, form, at, instruction)
+    group_keeps_up(new, code, form, marks, raw, fenced, instruction)
     end = end_of(code, at)
     if middle.stop is none
-        and not has_moved(code, stepped(code, raw).machine.pc, middle.machine.pc) {
-      masking.padding_runs(new, arrival_at(code, end).at, cursor_at(code, end).at, middle.machine)
+        and not has_moved(code, form, stepped(code, raw).machine.pc, middle.machine.pc) {
+      masking.padding_runs(
+        new,
+        arrival_at(code, form, end).at,
+        cursor_at(code, form, end).at,
+        middle.machine,
+      )
     }
 
-    machine.leads_on(new, running(fenced), middle, next, masking.most_steps, 1)
+    machine.leads_on(new, running(fenced), middle, next, slowdown(form) - 1, 1)
   } else {
     // The plugin has run off its end, and so has the copy. Both find a trap.
     prove at == code.size
@@ -202,18 +256,21 @@ proof fn copy_keeps_up(
 proof fn runs_match(
   new: [u8],
   code: [u8],
+  form: Form,
   marks: Marks,
   raw: State,
   fenced: State,
   steps: Int,
   limit: Int,
 ) {
-  require is_rewriting(new, code), are_in_step(code, marks, raw, fenced), limit >= slowdown * steps
+  require is_rewriting(new, code, form),
+    are_in_step(code, form, marks, raw, fenced),
+    limit >= slowdown(form) * steps
   decreases max(steps, 0)
 
   spec end = after_steps(code, raw, steps)
   claim if end.stop is not none and last_marks(code, marks, raw, steps) is some(last) {
-    are_in_step(code, last, end, after_steps(new, fenced, limit))
+    are_in_step(code, form, last, end, after_steps(new, fenced, limit))
   }
 
   if steps > 0
@@ -221,9 +278,18 @@ proof fn runs_match(
       and end.stop is not none
       and last_marks(code, marks, raw, steps) is not none
       and next_marks(code, marks, raw.machine) is some(later) {
-    next = caught_up(new, code, raw.machine, fenced.machine)
-    copy_keeps_up(new, code, marks, raw.machine, fenced.machine, later)
-    runs_match(new, code, later, stepped(code, raw.machine), next, steps - 1, limit - slowdown)
-    machine.stops_alike(new, fenced, next, slowdown, limit - slowdown, limit)
+    next = caught_up(new, code, form, raw.machine, fenced.machine)
+    copy_keeps_up(new, code, form, marks, raw.machine, fenced.machine, later)
+    runs_match(
+      new,
+      code,
+      form,
+      later,
+      stepped(code, raw.machine),
+      next,
+      steps - 1,
+      limit - slowdown(form),
+    )
+    machine.stops_alike(new, fenced, next, slowdown(form), limit - slowdown(form), limit)
   }
 }

@@ -7,7 +7,7 @@ import core/isa
 import core/layout
 import core/verifier
 import ./assembler
-import ./checks
+import ./checks { Form }
 import ./listing
 import ./machine
 import ./rewriter
@@ -58,7 +58,7 @@ RewriteOptions is cli.Cli { out as "-o --out" }
 type Refused { message: Text }
 
 // A plugin before rewriting, and which of its forms is being run.
-type Original { code: List<u8>, form: rewriter.Form }
+type Original { code: List<u8>, form: Form }
 
 fn assemble(source: cli.File, out: cli.File) {
   code = assembler.assemble(io.read_text(source.path())) catch assembler.Mistake(mistake) {
@@ -73,11 +73,11 @@ fn list(plugin: cli.File) {
   io.with_stdout(add => listing.write(code, add))
 }
 
-fn rewrite(plugin: cli.File, out: cli.File, form: rewriter.Form) {
+fn rewrite(plugin: cli.File, out: cli.File, form: Form) {
   // What's saved is what the rewriter made of the plugin's file, so the verifier accepts it.
   claim before io.save(to, saved, _) {
     to == out.path() and verifier.is_fenced(saved) and any io.read(from, _) returned code {
-      from == plugin.path() and translation.is_translation(saved, code)
+      from == plugin.path() and translation.is_translation(saved, code, form)
     }
   }
 

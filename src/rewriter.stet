@@ -5,7 +5,7 @@
 import core/isa { Instruction, Register }
 import core/layout { bundle_size }
 import core/verifier
-import ./checks
+import ./checks { Form }
 import ./hints
 import ./original { is_start }
 import ./packer { MaskCounts, Packer }
@@ -21,9 +21,6 @@ pub table Reason  | message: Str {
 // Why the code can't be rewritten, and how far into it that was found.
 pub data Refusal { offset: Size, reason: Reason }
 
-// The ordinary form bends a stray store or jump into the plugin's region. The strict one stops.
-pub type Form = ordinary | strict
-
 pub data Rewritten { code: List<u8>, masks: MaskCounts }
 
 // What's at an offset in the original code. A landing is an instruction that some other names.
@@ -36,16 +33,12 @@ type Moves = Map<u32, Bundle>
 
 pub fn rewrite(code: [u8], form: Form = :ordinary) -> Rewritten fails Refusal {
   claim if succeeds { verifier.is_fenced(result.code) }
-  claim if succeeds { is_translation(result.code, code) }  // fidelity.stet goes on from this.
+  claim if succeeds { is_translation(result.code, code, form) }  // fidelity.stet goes on from this.
   claim if succeeds { code.size <= layout.max_code_size }
   claim if succeeds { original.is_well_formed(code) }
-  claim if fails refusal { is_justified(refusal, code) }
+  claim if fails refusal { is_justified(refusal, code, form) }
   claim never panics
   claim terminates
-
-  if code.size > layout.max_code_size {
-    fail Refusal { offset: layout.max_code_size, reason: :too_large }
-  }
 
   var places = find_instructions(code)
   var moves = mark_landings(code, edit places)
@@ -59,6 +52,11 @@ pub fn rewrite(code: [u8], form: Form = :ordinary) -> Rewritten fails Refusal {
 
 // Returns which form of the code the plugin is, byte for byte, or none if it's neither.
 pub fn form_of(plugin: [u8], code: [u8]) -> Form? {
+  claim if result is some(form) { rewrite(code, form) returns new and new.code == plugin }
+  claim if result is none {
+    every form: Form { not (rewrite(code, form) returns new and new.code == plugin) }
+  }
+
   for form in Form.all {
     rewritten = rewrite(code, form) catch _ { continue }
     if rewritten.code == plugin { return form }
@@ -70,14 +68,34 @@ pub fn form_of(plugin: [u8], code: [u8]) -> Form? {
 // Returns the offset of the instruction that a byte of the code's form belongs to, or none if it's
 // past the last. An instruction owns its check and its mask, and the padding before them.
 pub fn origin_of(code: [u8], form: Form, offset: Int) -> Size? fails Refusal {
+  claim if succeeds and offset >= 0 {
+    match result {
+      some(at) => translation.owns(code, form, at, offset)
+      none => offset >= arrival_at(code, form, code.size).at
+    }
+  }
+
+  claim if fails refusal { is_justified(refusal, code, form) }
+
   var places = find_instructions(code)
   moves = mark_landings(code, edit places)
 
   // This is the rewriter's first pass again, as far as that byte.
   var packed = Packer.new(), at = 0
   while at < code.size {
+    invariant is_start(code, at) and packed.cursor() == arrival_at(code, form, at)
+    invariant offset < 0 or packed.code.size <= offset
+
     if places[at] is :landing { packed.finish_bundle() }
+    prove packed.cursor() == cursor_at(code, form, at)
+    proof original.next_start(code, at)
     instruction = instruction_at(code, at)
+    prove if instruction.target() is some(target) {
+      original.is_landing(code, target - layout.code_start) and moves.has(target)
+    }
+
+    proof translation.next_arrival(code, form, at, retargeted(instruction, moves))
+    proof translation.cursor_is_inside(code, form, original.end_of(code, at))
     add_any_check(edit packed, form, instruction, at)
     packed.add(retargeted(instruction, moves))
     if offset < packed.code.size { return at }
@@ -89,9 +107,15 @@ pub fn origin_of(code: [u8], form: Form, offset: Int) -> Size? fails Refusal {
 
 // Returns a place for each byte, and one for the end, where running on or jumping finds a trap.
 fn find_instructions(code: [u8]) -> List<Place> fails Refusal {
-  proved require code.size <= layout.max_code_size
+  claim if succeeds { code.size <= layout.max_code_size }
   claim if succeeds { is_readable(code, code.size) and marks(result, code, 0) }
-  claim if fails refusal { is_justified(refusal, code) }
+  claim if fails refusal {
+    every form: Form { is_justified(refusal, code, form) }
+  }
+
+  if code.size > layout.max_code_size {
+    fail Refusal { offset: layout.max_code_size, reason: :too_large }
+  }
 
   var places = List.filled(code.size + 1, Place.inside), at = 0
   while at < code.size {
@@ -121,7 +145,9 @@ fn mark_landings(code: [u8], edit places: [Place]) -> Moves fails Refusal {
     original.is_well_formed(code) and marks(places, code, code.size) and lists(result, places)
   }
 
-  claim if fails refusal { is_justified(refusal, code) }
+  claim if fails refusal {
+    every form: Form { is_justified(refusal, code, form) }
+  }
 
   var moves: Moves = Map(), at = 0
   while at < code.size {
@@ -152,12 +178,14 @@ fn mark_landings(code: [u8], edit places: [Place]) -> Moves fails Refusal {
 fn pack(code: [u8], form: Form, places: [Place], edit moves: Moves) -> Packer fails Refusal {
   proved require code.size <= layout.max_code_size, original.is_well_formed(code)
   proved require marks(places, code, code.size), lists(moves, places)
-  spec was_settled = are_settled(old moves, code, code.size + 1)  // as it is in the second pass
-  claim lists(moves, places)
-  claim if succeeds { are_settled(moves, code, code.size + 1) }
-  claim if succeeds and was_settled { is_translation(result.code, code) }
 
-  claim if fails refusal { is_justified(refusal, code) }
+  // as it is in the second pass
+  spec was_settled = are_settled(old moves, code, form, code.size + 1)
+  claim lists(moves, places)
+  claim if succeeds { are_settled(moves, code, form, code.size + 1) }
+  claim if succeeds and was_settled { is_translation(result.code, code, form) }
+
+  claim if fails refusal { is_justified(refusal, code, form) }
   claim if succeeds {
     result.code.size <= layout.max_code_size and result.code.size % bundle_size == 0
   }
@@ -165,10 +193,10 @@ fn pack(code: [u8], form: Form, places: [Place], edit moves: Moves) -> Packer fa
   var packed = Packer.new(), at = 0
   loop {
     invariant is_start(code, at) and lists(moves, places)
-    invariant packed.cursor() == arrival_at(code, at) and are_settled(moves, code, at)
+    invariant packed.cursor() == arrival_at(code, form, at) and are_settled(moves, code, form, at)
     invariant if was_settled {
-      are_settled(moves, code, code.size + 1)
-        and translation.is_translated_before(packed.code, code, at)
+      are_settled(moves, code, form, code.size + 1)
+        and translation.is_translated_before(packed.code, code, form, at)
     }
 
     invariant packed.code.size <= layout.code_space
@@ -177,14 +205,16 @@ fn pack(code: [u8], form: Form, places: [Place], edit moves: Moves) -> Packer fa
     spec before = packed.code
     is_landing = places[at] is :landing
     if is_landing or at == code.size { packed.finish_bundle() }
-    prove packed.cursor() == cursor_at(code, at)
-    proof translation.cursor_is_inside(code, at)
+    prove packed.cursor() == cursor_at(code, form, at)
+    proof translation.cursor_is_inside(code, form, at)
     if packed.code.size > layout.max_code_size { fail Refusal { offset: at, reason: :too_large } }
     if is_landing {
       moves[u32(layout.code_start + at)] = packed.code.size / bundle_size
     }
 
-    proof if was_settled { translation.stays_translated(before, packed.code, code, at) }
+    proof if was_settled {
+      translation.stays_translated(before, packed.code, code, form, at)
+    }
 
     if at == code.size { return packed }
 
@@ -194,14 +224,15 @@ fn pack(code: [u8], form: Form, places: [Place], edit moves: Moves) -> Packer fa
       original.is_landing(code, target - layout.code_start) and moves.has(target)
     }
 
-    add_any_check(edit packed, form, instruction, at)
+    proof translation.next_arrival(code, form, at, retargeted(instruction, moves))
+    proof translation.cursor_is_inside(code, form, original.end_of(code, at))
     spec aligned = packed.code
+    add_any_check(edit packed, form, instruction, at)
     packed.add(retargeted(instruction, moves))
-    proof translation.next_arrival(code, at, retargeted(instruction, moves))
     proof if was_settled {
-      translation.stays_translated(aligned, packed.code, code, at)
-      prove retargeted(instruction, moves) == translation.relocated(code, instruction)
-      prove translation.is_translated_at(packed.code, code, at)
+      translation.stays_translated(aligned, packed.code, code, form, at)
+      prove retargeted(instruction, moves) == translation.relocated(code, form, instruction)
+      prove translation.is_translated_at(packed.code, code, form, at)
     }
 
     at += instruction.size()
@@ -210,7 +241,7 @@ fn pack(code: [u8], form: Form, places: [Place], edit moves: Moves) -> Packer fa
 
 inline fn add_any_check(edit packed: Packer, form: Form, instruction: Instruction, at: Size)
     fails Refusal {
-  if form is :strict and checks.aim_of(instruction) is some(aim) {
+  if checks.aim_of(form, instruction) is some(aim) {
     // A check branches to the bundle after its own, which has to be in the code space.
     if packed.code.size.round_up(bundle_size) >= layout.max_code_size {
       fail Refusal { offset: at, reason: :too_large }
@@ -256,13 +287,13 @@ fn names_register(instruction: Instruction, register: Register) -> Bool {
 // The rest of this file is for the claims alone.
 
 // What the refusal says of the code is true.
-spec fn is_justified(refusal: Refusal, code: [u8]) -> Bool {
+spec fn is_justified(refusal: Refusal, code: [u8], form: Form) -> Bool {
   at = refusal.offset
   match refusal.reason {
     :bad_instruction => is_start(code, at) and original.is_garbled(code, at)
     :uses_scratch => is_start(code, at) and original.names_r15(code, at)
     :bad_target => is_start(code, at) and original.has_bad_target(code, at)
-    :too_large => max(code.size, translation.packed_size(code)) > layout.max_code_size
+    :too_large => max(code.size, translation.packed_size(code, form)) > layout.max_code_size
   }
 }
 
@@ -289,11 +320,11 @@ spec fn lists(moves: Moves, places: [Place]) -> Bool {
 }
 
 // Each landing before `end` is listed with the bundle that it really goes in.
-spec fn are_settled(moves: Moves, code: [u8], end: Int) -> Bool {
+spec fn are_settled(moves: Moves, code: [u8], form: Form, end: Int) -> Bool {
   every at in 0..min(end, layout.code_space) {
     if is_start(code, at) and original.is_landing(code, at) {
       moves.get(u32(layout.code_start + at)) is some(bundle)
-        and bundle * bundle_size == cursor_at(code, at).at
+        and bundle * bundle_size == cursor_at(code, form, at).at
     }
   }
 }
