@@ -47,7 +47,7 @@ pub spec fn passed(cursor: Cursor, aim: Aim?, before: Machine) -> Machine {
 
 // The machine once it has failed the check, and is about to run its trap.
 pub spec fn failed(cursor: Cursor, aim: Aim, before: Machine) -> Machine {
-  at_offset(with_scratch(aim, before), cursor.aligned().at + 24)
+  at_offset(with_scratch(aim, before), cursor.aligned().at + checks.trap_offset)
 }
 
 // The check's branch is taken unless the aim is stray.

@@ -8,6 +8,7 @@ import core/isa { Access, Instruction, Register }
 import core/layout { bundle_size }
 import ./hints { scratch }
 import ./machine { Machine, address_of }
+import ./plan
 
 // The ordinary form bends a stray store or jump into the plugin's region. The strict one stops.
 pub type Form = ordinary | strict
@@ -19,7 +20,7 @@ pub type Aim = store(Access) | jump(Register)
 pub type Stray = store(address: u32) | jump(target: u32)
 
 // How far into its bundle a check has its trap.
-const trap_offset = 24
+pub const trap_offset = 24
 
 // Returns what this form checks before the instruction, if anything.
 pub fn aim_of(form: Form, instruction: Instruction) -> Aim? {
@@ -64,6 +65,22 @@ pub fn instructions(aim: Aim, next: u32) -> [Instruction; 6] {
 // Returns what strayed, if the machine is at the trap of a check. Only a whole check counts, read
 // from the start of its bundle, so no register or constant can pass another trap off as one.
 pub fn stray_at(code: [u8], stopped: Machine) -> Stray? {
+  spec start = stopped.pc - layout.code_start - trap_offset
+  claim if result is not none {
+    start % bundle_size == 0 and any aim: Aim { plan.has_check(code, start, aim) }
+  }
+
+  claim every aim: Aim {
+    if code.size <= layout.max_code_size
+        and start % bundle_size == 0
+        and plan.has_check(code, start, aim) {
+      match aim {
+        :store(access) => result == :store(address_of(access, stopped.registers))
+        :jump(register) => result == :jump(stopped.registers[register])
+      }
+    }
+  }
+
   at = Int(stopped.pc) - layout.code_start
   if not (0 <= at < min(code.size, layout.max_code_size)) or at % bundle_size != trap_offset {
     return none

@@ -56,21 +56,21 @@ pub spec fn behaves(code: [u8], drawing: Drawing, steps: Int) -> Bool {
 }
 
 // The marks at the end of the run, or none if it misbehaves on the way.
-spec fn last_marks(code: [u8], marks: Marks, raw: State, steps: Int) -> Marks? {
+pub spec fn last_marks(code: [u8], marks: Marks, raw: State, steps: Int) -> Marks? {
   decreases max(steps, 0)
 
   if steps <= 0 or raw.stop is not none { return marks }
   last_marks(code, try next_marks(code, marks, raw.machine), stepped(code, raw.machine), steps - 1)
 }
 
-spec fn is_rewriting(new: [u8], code: [u8], form: Form) -> Bool {
+pub spec fn is_rewriting(new: [u8], code: [u8], form: Form) -> Bool {
   code.size <= layout.max_code_size
     and new.size <= layout.max_code_size
     and original.is_well_formed(code)
     and translation.is_translation(new, code, form)
 }
 
-spec fn are_in_step(code: [u8], form: Form, marks: Marks, raw: State, fenced: State) -> Bool {
+pub spec fn are_in_step(code: [u8], form: Form, marks: Marks, raw: State, fenced: State) -> Bool {
   if raw.stop != fenced.stop { return false }
   if not memories_match(code, form, marks, raw.machine.memory, fenced.machine.memory) {
     return false
@@ -86,7 +86,7 @@ spec fn are_in_step(code: [u8], form: Form, marks: Marks, raw: State, fenced: St
 }
 
 // The marks after the plugin's next step, or none if that misbehaves.
-spec fn next_marks(code: [u8], marks: Marks, raw: Machine) -> Marks? {
+pub spec fn next_marks(code: [u8], marks: Marks, raw: Machine) -> Marks? {
   instruction = instruction_at(code, raw.pc - code_start) else return marks
   if not marks.allow(instruction, raw.registers) { return none }
   matching.marks_after(marks, instruction, raw.registers)
@@ -110,7 +110,7 @@ spec fn after_group(new: [u8], code: [u8], form: Form, raw: Machine, fenced: Mac
 }
 
 // The same, once it has also run any padding after that.
-spec fn caught_up(new: [u8], code: [u8], form: Form, raw: Machine, fenced: Machine) -> State {
+pub spec fn caught_up(new: [u8], code: [u8], form: Form, raw: Machine, fenced: Machine) -> State {
   state = after_group(new, code, form, raw, fenced)
   if state.stop is not none { return state }
   running(
@@ -119,7 +119,7 @@ spec fn caught_up(new: [u8], code: [u8], form: Form, raw: Machine, fenced: Machi
 }
 
 // The places that a plugin can get the address of are all entries in the copy.
-proof fn addresses_have_moved(
+pub proof fn addresses_have_moved(
   new: [u8],
   code: [u8],
   form: Form,
@@ -172,6 +172,7 @@ proof fn group_keeps_up(
   spec a = executed(raw, instruction)
   spec b = after_group(new, code, form, raw, fenced)
   claim leads_to(new, running(fenced), b, slowdown(form) - 1)
+  claim machine.moves_to(new, fenced, b, slowdown(form) - 1)
   claim a.stop == b.stop and memories_match(code, form, later, a.machine.memory, b.machine.memory)
   claim a.stop is not none
     or registers_match(code, form, later, a.machine.registers, b.machine.registers)
@@ -199,6 +200,7 @@ proof fn group_keeps_up(
   prove masking.is_well_aimed(moved, ready.registers)
   masking.packed_code_runs(new, cursor, moved, ready)
   machine.leads_on(new, running(fenced), running(ready), b, slowdown(form) - 7, masking.most_steps)
+  machine.moves_on(new, fenced, ready, b, slowdown(form) - 7, masking.most_steps)
   masking.masks_change_nothing(cursor, moved, ready)
   matching.execution_matches(
     code,
@@ -211,7 +213,7 @@ proof fn group_keeps_up(
 }
 
 // Whenever the plugin takes a step that behaves, the copy can catch up with it.
-proof fn copy_keeps_up(
+pub proof fn copy_keeps_up(
   new: [u8],
   code: [u8],
   form: Form,
@@ -227,6 +229,7 @@ proof fn copy_keeps_up(
   spec next = caught_up(new, code, form, raw, fenced)
   claim are_in_step(code, form, later, stepped(code, raw), next)
   claim leads_to(new, running(fenced), next, slowdown(form))
+  claim machine.moves_to(new, fenced, next, slowdown(form))
 
   at = raw.pc - code_start
   middle = after_group(new, code, form, raw, fenced)
@@ -246,6 +249,7 @@ proof fn copy_keeps_up(
     }
 
     machine.leads_on(new, running(fenced), middle, next, slowdown(form) - 1, 1)
+    machine.leads_on(new, stepped(new, fenced), middle, next, slowdown(form) - 2, 1)
   } else {
     // The plugin has run off its end, and so has the copy. Both find a trap.
     prove at == code.size

@@ -173,6 +173,23 @@ pub proof fn leads_on(code: [u8], a: State, b: State, c: State, first: Int, seco
   }
 }
 
+// The same as `leads_to`, but in at least one step.
+pub spec fn moves_to(code: [u8], from: Machine, to: State, steps: Int) -> Bool {
+  steps > 0 and leads_to(code, stepped(code, from), to, steps - 1)
+}
+
+pub proof fn moves_on(code: [u8], a: Machine, b: Machine, c: State, first: Int, second: Int) {
+  require first >= 0, leads_to(code, running(a), running(b), first), moves_to(code, b, c, second)
+
+  claim moves_to(code, a, c, first + second)
+
+  if running(a) == running(b) {
+    spare_steps_are_harmless(code, stepped(code, a), c, second - 1, first + second - 1)
+  } else {
+    leads_on(code, stepped(code, a), running(b), c, first - 1, second)
+  }
+}
+
 proof fn spare_steps_are_harmless(code: [u8], from: State, to: State, steps: Int, more: Int) {
   require 0 <= steps <= more, leads_to(code, from, to, steps)
   decreases steps
@@ -197,5 +214,18 @@ pub proof fn stops_alike(code: [u8], from: State, to: State, first: Int, second:
   } else if to.stop is none {
     next = stepped(code, to.machine)
     stops_alike(code, next, next, 0, second - 1, steps - 1)
+  }
+}
+
+// If a run stops, and it comes to `to` on the way, a run from there stops in the same state.
+pub proof fn stops_from_later(code: [u8], from: State, to: State, first: Int, steps: Int) {
+  require leads_to(code, from, to, first), after_steps(code, from, steps).stop is not none
+  decreases max(first, 0)
+
+  claim after_steps(code, to, steps) == after_steps(code, from, steps)
+
+  if from != to {
+    stops_from_later(code, stepped(code, from.machine), to, first - 1, steps - 1)
+    stops_alike(code, to, to, 0, steps - 1, steps)
   }
 }

@@ -128,6 +128,7 @@ pub proof fn packed_code_runs(
   require before.pc == code_start + cursor.at
 
   claim leads_to(code, running(before), outcome(cursor, instruction, before), most_steps)
+  claim machine.moves_to(code, before, outcome(cursor, instruction, before), most_steps)
 
   group = plan.group_for(cursor, instruction)
   start = cursor.start_of(group)
@@ -145,6 +146,7 @@ pub proof fn packed_code_runs(
   machine.leads_on(code, running(before), running(at_group), running(ready), 2, 3)
   instruction_runs(code, start + group.mask_size(), group.instruction, ready)
   machine.leads_on(code, running(before), running(ready), executed(ready, group.instruction), 5, 1)
+  machine.moves_on(code, before, ready, executed(ready, group.instruction), 5, 1)
 }
 
 pub proof fn padding_runs(code: [u8], from: Int, to: Int, before: Machine) {
