@@ -76,6 +76,8 @@ pub fn origin_of(code: [u8], form: Form, offset: Int) -> Size? fails Refusal {
   }
 
   claim if fails refusal { is_justified(refusal, code, form) }
+  claim never panics
+  claim terminates
 
   var places = find_instructions(code)
   moves = mark_landings(code, edit places)

@@ -132,6 +132,29 @@ pub proof fn order_is_kept(code: [u8], form: Form, at: Int, later: Int) {
   if end_of(code, at) < later { order_is_kept(code, form, end_of(code, at), later) }
 }
 
+pub proof fn arrivals_keep_order(code: [u8], form: Form, at: Int, later: Int) {
+  require is_start(code, at), is_start(code, later), at <= later
+  decreases later - at
+
+  claim arrival_at(code, form, at).at <= arrival_at(code, form, later).at
+
+  if at < later {
+    original.next_start(code, at)
+    cursor_advances(code, form, at)
+    arrivals_keep_order(code, form, end_of(code, at), later)
+  }
+}
+
+// No byte of the new code belongs to two instructions.
+pub proof fn owner_is_unique(code: [u8], form: Form, a: Int, b: Int, offset: Int) {
+  claim if owns(code, form, a, offset) and owns(code, form, b, offset) { a == b }
+
+  if owns(code, form, a, offset) and owns(code, form, b, offset) and a != b {
+    original.next_start(code, min(a, b))
+    arrivals_keep_order(code, form, end_of(code, min(a, b)), max(a, b))
+  }
+}
+
 pub proof fn cursor_is_inside(code: [u8], form: Form, at: Int) {
   require is_start(code, at)
   decreases code.size - at
