@@ -120,6 +120,15 @@ fn run(plugin: cli.File, drawing_file: cli.File, options: RunOptions) {
     options.unchecked or verifier.is_fenced(running)
   }
 
+  // With `--original`, what's run is what the rewriter makes of that file.
+  claim before studio.run_unchecked(running, _, _) {
+    if options.original is some(file) {
+      any io.read(from, _) returned source {
+        from == file.path() and any form: Form { translation.is_translation(running, source, form) }
+      }
+    }
+  }
+
   (code, original) = read_with_original(plugin, options.original)
   drawing = read_at_most(drawing_file, studio.max_drawing_size)
   max_steps: Int = options.max_steps else Int.max_value()

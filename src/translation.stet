@@ -185,6 +185,23 @@ pub proof fn size_is_bounded(code: [u8], form: Form, at: Int) {
   }
 }
 
+// Nothing comes earlier in the strict form than it does in the ordinary one.
+pub proof fn strict_is_no_smaller(code: [u8], at: Int) {
+  require is_start(code, at)
+  decreases at
+
+  claim cursor_at(code, :ordinary, at).at <= cursor_at(code, :strict, at).at
+
+  if at > 0 {
+    last = start_of(code, at - 1)
+    prove is_start(code, last) and end_of(code, last) == at
+    strict_is_no_smaller(code, last)
+    unfold arrival_at(code, :ordinary, at)
+    unfold arrival_at(code, :strict, at)
+    prove arrival_at(code, :ordinary, at).at <= arrival_at(code, :strict, at).at
+  }
+}
+
 pub proof fn stays_translated(before: [u8], after: [u8], code: [u8], form: Form, end: Int) {
   require is_translated_before(before, code, form, end), plan.keeps(before, after)
 
