@@ -59,13 +59,6 @@ proof fn branch_decides(aim: Aim, before: Machine, next: u32) {
     ..ready,
     pc: if is_stray(aim, before.registers) { ready.pc +% 6 } else { next },
   })
-
-  if aim is :jump(register) { only_entries_are_kept(before.registers[register]) }
-}
-
-proof fn only_entries_are_kept(target: u32) {
-  claim ((((target -% code_start) & layout.entry_mask) +% code_start) == target)
-    == layout.is_entry(target) by bits
 }
 
 // The machine really passes or fails, by running the check's bytes.
@@ -92,7 +85,7 @@ pub proof fn check_runs(code: [u8], cursor: Cursor, aim: Aim, before: Machine) {
   instruction_runs(code, at, check[0], start)
   machine.leads_on(code, running(before), running(start), first, 1, 1)
   instruction_runs(code, at + 6, check[1], first.machine)
-  machine.leads_on(code, running(before), first, second, 2, 1)
+  machine.leads_on(code, running(before), first, second, 2, 1)  // Each instruction adds a step.
   instruction_runs(code, at + 12, check[2], second.machine)
   machine.leads_on(code, running(before), second, third, 3, 1)
   instruction_runs(code, at + 18, check[3], third.machine)

@@ -249,7 +249,6 @@ pub proof fn copy_keeps_up(
     }
 
     machine.leads_on(new, running(fenced), middle, next, slowdown(form) - 1, 1)
-    machine.leads_on(new, stepped(new, fenced), middle, next, slowdown(form) - 2, 1)
   } else {
     // The plugin has run off its end, and so has the copy. Both find a trap.
     prove at == code.size

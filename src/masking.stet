@@ -145,7 +145,6 @@ pub proof fn packed_code_runs(
   if group.mask is some(mask) { mask_runs(code, start, mask, at_group) }
   machine.leads_on(code, running(before), running(at_group), running(ready), 2, 3)
   instruction_runs(code, start + group.mask_size(), group.instruction, ready)
-  machine.leads_on(code, running(before), running(ready), executed(ready, group.instruction), 5, 1)
   machine.moves_on(code, before, ready, executed(ready, group.instruction), 5, 1)
 }
 

@@ -92,11 +92,3 @@ pub proof fn next_start(code: [u8], at: Int) {
   claim every inside in at..end_of(code, at) { start_of(code, inside) == at }
   claim is_start(code, end_of(code, at))
 }
-
-pub proof fn end_is_a_start(code: [u8]) {
-  claim is_start(code, code.size)
-
-  if code.size > 0 {
-    prove end_of(code, start_of(code, code.size - 1)) <= code.size
-  }
-}

@@ -291,10 +291,7 @@ fn names_register(instruction: Instruction, register: Register) -> Bool {
 pub proof fn strict_refuses_what_ordinary_does(code: [u8]) {
   claim if rewrite(code, :strict) returns _ { rewrite(code, :ordinary) succeeds }
 
-  if rewrite(code, :strict) returns _ {
-    original.end_is_a_start(code)
-    translation.strict_is_no_smaller(code, code.size)
-  }
+  if rewrite(code, :strict) returns _ { translation.strict_is_no_smaller(code, code.size) }
 }
 
 // README.md promises these numbers of instructions.
@@ -304,7 +301,6 @@ pub proof fn there_is_always_room(code: [u8], form: Form) {
 
   claim rewrite(code, form) succeeds
 
-  original.end_is_a_start(code)
   translation.size_is_bounded(code, form, code.size)
 }
 
