@@ -14,8 +14,10 @@ examples/rain.s is a faulty plugin, which paints on the open drawing and not on 
     tmp/fence verify tmp/rain.fenced                      # accepted: 5 bundles
     tmp/fence list tmp/rain.fenced                        # shows the mask and the padding
     tmp/fence run tmp/rain.fenced examples/cat.txt        # prints the canvas, with rain on it
+    tmp/fence rewrite --strict tmp/rain -o tmp/rain.strict
+    tmp/fence run tmp/rain.strict examples/cat.txt --original tmp/rain   # says which store strayed
 
-examples/mirror.s is a sound one, with calls, a stack and a table. `run --max-steps N` stops a plugin that doesn't halt. The exit code is 1 if an input is refused or a run goes wrong, and 2 for a wrong command line or a file that can't be read or written.
+examples/mirror.s is a sound one, with calls, a stack and a table. `run --max-steps N` stops a plugin that doesn't halt. `run` prints the canvas byte for byte, even to a terminal, so a plugin can send control codes to that. The exit code is 1 if an input is refused or a run goes wrong, and 2 for a wrong command line or a file that can't be read or written.
 
 ## The machine
 
@@ -51,6 +53,25 @@ Code is packed into aligned bundles of 32 bytes, and every jump lands on the sta
 
 The rewriter leaves a mask out if, within the bundle, the plugin has set the register to a safe constant or masked it itself. A store also shares the last store's mask if it's nearby and has the same base register, even after a constant was added to that. The verifier (src/core/verifier.stet) uses none of the rewriter's code, and the compiler refuses an import from outside its folder. It tracks which bits of each register are known, and forgets them at each bundle's start. It checks a full 16 MiB plugin in about 30 ms.
 
+## Finding a fault
+
+The *ordinary form* of a plugin bends a stray store or jump, and says nothing. `rewrite --strict` saves a *strict form*, which stops at the first one. `run` then prints no canvas, and exits with 1.
+
+    fence: tmp/rain.strict: stopped at 10000078: stray store to 40000008
+    in the original at 10000037: store8 [r0], r6
+
+A store is stray if any of its bytes is outside the plugin's data. A jump or call through a register is stray if its target isn't the start of a bundle in the code space. **A wrong jump that happens to hit such a start goes unnoticed.** It may even land between a check and its store, which is then only masked. Loads aren't checked.
+
+The second line comes from `--original FILE`, where FILE is the plugin before rewriting. Nothing runs unless the plugin is FILE's ordinary or strict form. For any stop but a halt, the line names the instruction that was under way or due next, or is `past the end of the original`.
+
+Each store and indirect jump gets a bundle that checks it (src/checks.stet), and then its mask. The check ends in a `trap` and a note of what it tested, and `run` knows it by those bytes. The machine and the verifier know nothing of checks.
+
+| Measured | Original | Ordinary | Strict |
+|-|-:|-:|-:|
+| Bytes in rain | 71 | 160 | 224 |
+| Bytes in mirror | 228 | 544 | 896 |
+| Steps of mirror on the cat | 2,849 | 3,237 | 5,536 |
+
 ## What's proved
 
 These hold for any bytes that the verifier accepts, whoever made them, as src/machine.stet runs them. The claims are in src/studio.stet and src/safety.stet.
@@ -59,15 +80,22 @@ These hold for any bytes that the verifier accepts, whoever made them, as src/ma
 - Every jump is to the start of a bundle in the plugin's code space. The plugin is just as safe from there whatever the registers hold, so no jump lands between a mask and what it protects.
 - No instruction crosses a bundle boundary.
 
-These hold of the rewriter. The claims are in src/rewriter.stet, src/translation.stet and src/fidelity.stet.
+These hold of the rewriter, for both forms. The claims are in src/rewriter.stet, src/translation.stet and src/fidelity.stet.
 
 - The verifier accepts everything that it produces.
 - It always ends, and never panics.
 - It refuses every plugin that has bytes that aren't instructions, names r15 or has a bad target. The reason that it gives is true, and for those three it points to such an instruction.
-- It takes every other plugin that fits the code space, both as it is and once it's packed as src/plan.stet describes. Packing never takes more than a bundle for an instruction, so there's always room for 524,287.
-- A plugin that behaves and stops does so for the same reason after it's rewritten, with the same canvas, in at most seven times as many steps. So each mask that's shared or left out was redundant.
+- It takes every other plugin that fits the code space, both as it is and once it's packed as src/plan.stet describes. Packing never takes more than a bundle for an instruction, and one more for a check. So there's always room for 524,287 instructions, or 262,143 in a strict form.
+- A plugin that has no ordinary form has no strict one.
+- A plugin that behaves and stops does so for the same reason after it's rewritten, with the same canvas, in at most seven times as many steps, or twelve times in its strict form. So each mask that's shared or left out was redundant.
 
 That last proof takes *behaves* from src/conduct.stet. The plugin stores only in its data, and jumps through a register only if that holds a code address from `address` or a call. It may copy such an address, save it as a word, load it back, and compare it with another or with a number outside the code space, such as 0. It does nothing else with one, and leaves none on the canvas. The proof says nothing of any other plugin's result, or of one that never stops.
+
+These hold of strays. The claims are in src/catching.stet and src/innocence.stet.
+
+- A plugin that behaves up to a stray store is stopped at that very store in its strict form, which `--original` finds. The address that's found is the true one. If the store's base is a code address, it's where that has moved to.
+- A plugin that behaves throughout is never called stray, even if it never stops.
+- A plugin's own `trap` is never called stray, and nor is any stop of an ordinary form, however the plugin behaves.
 
 And these hold of the verifier and the commands.
 
@@ -75,16 +103,18 @@ And these hold of the verifier and the commands.
 - It makes one pass. It takes the bundles in order, each once, and decodes each instruction once, apart from one that it's about to reject. That's a proof about decoding, so it wouldn't notice a loop that read the bytes some other way.
 - `verify` only says "accepted" if the verifier accepts the whole file that it was given. `rewrite` only saves the rewritten form of its file, only to `--out`, and has done so if it succeeds.
 - `run` only runs code that the verifier accepts, unless it's given `--unchecked`. No other command runs any.
+- With `--original`, `run` only runs a rewritten form of that file, and both forms are recognized. The instruction that's found for an address is the one whose code, check, mask or leading padding is there.
 - Decoding an instruction undoes encoding it.
 
 ## What's only tested
 
 - That the machine does what the tables above say. The proofs take it and the decoder as they are.
 - That the rewriter does leave out the masks that "The fence" lists.
+- That a whole run stops at its first stray jump. The check is proved to trap on just the targets that are stray, but a plugin that makes one up doesn't behave.
 - That examples/mirror.s and the generated plugins behave, in the proof's sense.
-- The assembler, the listing, the messages, the exit codes, which fault the verifier reports, and that `run` prints the canvas.
+- The assembler, the listing, the messages, the exit codes, which fault the verifier reports, that `--strict` picks the strict form, and that `run` prints the canvas, and the stray and the instruction that were found.
 
-## How the proof of the same result is laid out
+## How the proofs about rewritten code are laid out
 
 None of these files is built into the program. Each builds on those before it.
 
@@ -93,7 +123,10 @@ None of these files is built into the program. Each builds on those before it.
 | original.stet | Where a plugin's instructions start, and which plugins are well formed |
 | plan.stet | What the packer makes of one instruction. A change to the packer's output has to be made here too |
 | masking.stet | That this does what the instruction did, given what hints.stet proves of a shared mask |
+| checking.stet | That a check traps if what it tests is stray, and otherwise changes only r15 |
 | translation.stet | What the rewriter makes of a whole plugin, and where each target goes |
 | conduct.stet | Which plugins behave |
 | matching.stet | That an instruction which behaves can't tell that the code has moved |
 | fidelity.stet | That the plugin and its rewritten copy keep in step for a whole run |
+| catching.stet | That a strict form stops at the first stray store |
+| innocence.stet | That a plugin which behaves, its own trap and an ordinary form are never called stray |
