@@ -181,7 +181,7 @@ fn pack(code: [u8], form: Form, places: [Place], edit moves: Moves) -> Packer fa
   proved require code.size <= layout.max_code_size, original.is_well_formed(code)
   proved require marks(places, code, code.size), lists(moves, places)
 
-  // as it is in the second pass
+  // This is true in the second pass.
   spec was_settled = are_settled(old moves, code, form, code.size + 1)
   claim lists(moves, places)
   claim if succeeds { are_settled(moves, code, form, code.size + 1) }
