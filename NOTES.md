@@ -1,11 +1,11 @@
 # Notes
 
 ## Open questions
-- Rule 7 asks for a stray store's true address. If the store goes through a code address, as `store8 [r14], r1` does after a call, rewriting has moved that address. The strict form stops at that store, and reports the address that it really aimed at, which is in the rewritten code. Should `--original` turn it back into one of the original's?
+- `--start` can't begin every effect. The rewriter may leave out an effect's mask because of the effect before it in the bundle, as in `store8 [r2], r1`, `halt`, `store8 [r2+1], r1`. Starting there would break rule 2, and could break rule 1, so it's refused. `rewrite` has to save the same bytes as before. Should it stop sharing masks across a `halt`?
 
 ## Rules that must always hold
 1. An accepted plugin never stores outside its own region, so it can't overwrite the open drawing.
-2. An accepted plugin never jumps out of its own code, or between a mask and the instruction that it protects.
+2. An accepted plugin never jumps out of its own code, and never jumps or starts between a mask and the instruction that it protects.
 3. No instruction of an accepted plugin crosses a bundle boundary.
 4. The verifier decides from the plugin's bytes alone, in one pass, and trusts nothing of the rewriter's.
 5. The verifier accepts everything that the rewriter produces.
@@ -13,6 +13,7 @@
 7. A plugin that behaves up to a stray store is stopped at that very store in its strict form, with the true address.
 8. A plugin that behaves throughout is never called stray, and its strict form gives the same result as the original.
 9. The verifier accepts every strict form, so it's as confined as any other plugin.
+10. A run with `--start` never begins at any instruction but the one that was named.
 
 ## Other rules
 - A plugin behaves if its stores stay in its data, and it jumps only to addresses that it got from `address` or a call. Rewriting moves code, so a plugin that computes with a code address, compares one with a number in the code space, leaves one on the canvas or writes one in a `set` is still confined, but may go elsewhere or give another result. The rewriter doesn't warn of it.
@@ -22,10 +23,14 @@
 - A plugin has at most 16,777,184 bytes, so the last bundle of the code space is never filled. Running into the unfilled part is a trap.
 - A store into a guard strip, or a load from where nothing is mapped, stops the plugin. A strict form calls that store stray.
 - A store is stray if any of its bytes is outside the data, even one that the ordinary form doesn't mask. A jump or call through a register is stray if its target isn't the start of a bundle in the code space. The ordinary form, which is the default, bends them, and the strict form stops at the first.
+- A stray store's true address is the one that it really aimed at. Through a code address, that's in the rewritten code, and `--original` doesn't turn it back.
 - A strict form's checks are in its own code, and `run` only calls a stop stray if it's at the trap of a whole check. So a plugin's own `trap` is a trap, and so is every trap of an ordinary form.
 - `rewrite --strict` refuses what `rewrite` does, and a plugin whose strict form would outgrow the code space. There has to be room for 100,000 instructions.
 - `run --original FILE` runs nothing unless the plugin is FILE's ordinary or strict form, byte for byte. That's checked before verifying, and with `--unchecked` too. A FILE that can't be rewritten has no such form, and nor has one that's too large for the machine.
 - With `--original`, a mask or a check belongs to the instruction that it protects, and added padding to the instruction after it. So the padding after the last instruction is past the end. `--max-steps` counts them all.
+- `--start` takes an instruction that `list` shows, which may be a `pad` but not a `bytes` line. Every other refusal comes before "it can't start at".
+- `--start` is refused if the run could reach a store or an indirect jump without the whole of its mask, or of whatever the verifier took for one, such as a `set`. What the starting registers hold doesn't count, and a branch may go either way. `--unchecked` lifts this.
+- To keep rules 7 and 8, `--start` is refused in a check's bundle after its first instruction. It's also refused from there up to the store or jump that's checked, if that would be stray. `--unchecked` lifts neither.
 - `run` prints nothing unless the plugin halts with the drawing intact, and never writes the drawing's file. It has no limit on steps unless it's given one.
 - Assembly text is UTF-8, and its lines end with LF or CR LF. A CR alone doesn't end a line, or a comment.
 - `--out` may not name the command's input, or a named pipe. It may be /dev/stdout, so `rewrite` prints its summary to standard error.
