@@ -1,6 +1,6 @@
 // These tests are outside src/core, since nothing in there can import the assembler.
 import core/layout { bundle_size }
-import core/verifier { Reason, Rejection, verify }
+import core/verifier { Reason, Rejection, allows_start, verify }
 import ./assembler
 
 const data_mask = "and r1, r2, 0xffffff\nor r1, r1, 0x20000000"
@@ -91,4 +91,37 @@ test "every byte has to be code, even if it can't be reached" {
 test "the code has to be whole bundles, and leave the last of its space free" {
   expect verify(List.filled(33, 0)) fails Rejection { offset: 32, reason: :partial_bundle }
   expect verify(List.filled(layout.code_space, 0)) fails Rejection { reason: :too_large, .. }
+}
+
+// Whether a run may start between these two parts of a plugin, which has to be accepted.
+fn may_start_between(skipped: Str, rest: Str) -> Bool {
+  var code = assembler.assemble("{skipped}\n{rest}")
+  code.grow_to(code.size.round_up(bundle_size), 0)
+  verify(code)
+  allows_start(code, assembler.assemble(skipped).size)
+}
+
+test "a run may start before a mask or after what it protects, but not between them" {
+  (mask, protected) = each(
+    (data_mask, "store8 [r1], r0"),
+    (jump_mask, "jump r1"),
+    (jump_mask, "call r1"),
+    ("set r1, 0x20000000", "store8 [r1], r0"),
+    ("address r1, 0x10000000", "jump r1"),
+  )
+
+  earlier = each("halt", "pad 31\nhalt\nhalt")
+  between = each("", "pad 1", "move r3, r4", "beq r3, r4, 0x10000000")
+  expect may_start_between(earlier, "{mask}\n{between}\n{protected}")
+  expect not may_start_between("{earlier}\n{mask}", "{between}\n{protected}")
+  expect may_start_between("{earlier}\n{mask}\n{between}\n{protected}", "move r3, r4")
+}
+
+test "a run may not start halfway through a mask" {
+  expect not may_start_between("and r0, r0, 0xffffff", "or r0, r0, 0x20000000\nstore8 [r0], r1")
+}
+
+test "a run may skip the mask of a store that it can't run on to" {
+  leave = each("halt", "trap", "jump 0x10000000", "call 0x10000000", "set r3, 0x10000000\njump r3")
+  expect may_start_between(data_mask, "{leave}\nstore8 [r1], r0")
 }

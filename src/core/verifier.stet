@@ -85,6 +85,29 @@ fn verify_bundle(code: [u8], start: Size) {
   }
 }
 
+// Whether a run of accepted code may begin at this offset. It may if it skips no mask: whatever it
+// can reach in the rest of the bundle has to be safe with nothing known at the start.
+pub fn allows_start(code: [u8], start: Size) -> Bool {
+  require start < code.size, code.size % bundle_size == 0
+
+  end = start - start % bundle_size + bundle_size
+  var facts = no_facts, at = start
+  while at < end {
+    instruction = isa.decode(code[at..end]) else return false
+    if objection(facts, instruction) is not none { return false }
+    if not may_run_on(instruction) { return true }
+    learn(edit facts, instruction)
+    at += instruction.size()
+  }
+
+  true
+}
+
+// Whether the next instruction may run straight after this one. A call only comes back by a jump.
+pub fn may_run_on(instruction: Instruction) -> Bool {
+  instruction is not :trap | :halt | :jump(_) | :jump_via(_) | :call(_) | :call_via(_)
+}
+
 // Returns why the instruction may not run when only these facts are known, or none if it may.
 pub inline fn objection(facts: Facts, instruction: Instruction) -> Reason? {
   match instruction {
