@@ -47,10 +47,27 @@ data RunOptions {
   unchecked: Bool,      // skip the verifier, to see what a faulty plugin does without the fence
   max_steps: Size?,     // stop the plugin after this many instructions
   original: cli.File?,  // the plugin before rewriting, to say where in that a run stopped
+  start: Address?,      // begin at this instruction, whose address is as list prints it
+}
+
+// An address as `list` prints it, or in upper case.
+data Address { value: u32 }
+
+Address is Shown {
+  fn text(self) -> Text { @value.hex(8) }
+}
+
+Address is FromText {
+  misfit = "must be eight hex digits"
+
+  fn read(text: Str) -> Address? {
+    if text.size != 8 { return none }
+    Address { value: try u32.of(try text.parse_digits(16)) }
+  }
 }
 
 Command is cli.Cli
-RunOptions is cli.Cli
+RunOptions is cli.Cli { start as "--start ADDRESS" }
 Output is cli.Cli { out as "-o --out" }
 RewriteOptions is cli.Cli { out as "-o --out" }
 
@@ -116,12 +133,12 @@ fn verify(plugin: cli.File) {
 
 // Prints the plugin's result. The open drawing is a copy in memory, and its file is never written.
 fn run(plugin: cli.File, drawing_file: cli.File, options: RunOptions) {
-  claim before studio.run_unchecked(running, _, _) {
+  claim before studio.run_unchecked(running, _, _, _) {
     options.unchecked or verifier.is_fenced(running)
   }
 
   // With `--original`, what's run is what the rewriter makes of that file.
-  claim before studio.run_unchecked(running, _, _) {
+  claim before studio.run_unchecked(running, _, _, _) {
     if options.original is some(file) {
       any io.read(from, _) returned source {
         from == file.path() and any form: Form { translation.is_translation(running, source, form) }
@@ -132,10 +149,20 @@ fn run(plugin: cli.File, drawing_file: cli.File, options: RunOptions) {
   (code, original) = read_with_original(plugin, options.original)
   drawing = read_at_most(drawing_file, studio.max_drawing_size)
   max_steps: Int = options.max_steps else Int.max_value()
-  outcome = if options.unchecked {
-    studio.run_unchecked(code, drawing, max_steps)
-  } else {
-    studio.run(code, drawing, max_steps) catch rejection { fail rejected(plugin, rejection) }
+  start = options.start?.value
+  outcome = {
+    if options.unchecked {
+      studio.run_unchecked(code, drawing, max_steps, studio.first_pc(code, start))
+    } else {
+      studio.run(code, drawing, max_steps, start)
+    }
+  } catch failure {
+    match failure {
+      verifier.Rejection(rejection) => fail rejected(plugin, rejection)
+      studio.BadStart(bad) => fail Refused {
+        message: "{plugin.text()}: it can't start at {bad.address.hex(8)}",
+      }
+    }
   }
 
   if trouble(code, outcome, drawing) is some(message) {

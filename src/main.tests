@@ -253,6 +253,115 @@ test "--original runs nothing that wasn't rewritten from the file" with scenario
   })
 }
 
+// A star at the start, a bang at the end, and a faulty one.
+const three_effects = """
+  star: set r3, 42
+  store8 [r2], r3
+  halt
+  bang: add r4, r2, r1
+  set r3, 33
+  store8 [r4-2], r3
+  halt
+  faulty: load8 r3, [r1]
+  halt
+  """
+
+fn expect_no_start(address: Str, options: Str = "") {
+  expect run_on("hello\n", "--start {address} {options}") == refusal("it can't start at {address}")
+}
+
+test "--start begins at any effect, and counts steps from there" with scenarios {
+  with_tool(() => {
+    save_rewritten(three_effects, "")
+    expect run_command("rewrite raw -o plugin").stderr.starts_with("30 bytes became 2 bundles")
+    expect run_on("hello\n", "--start 10000000") == CommandResult { stdout: "*ello\n" }
+    expect run_on("hello\n", "--start 10000017") == CommandResult { stdout: "hell!\n" }
+    expect run_command("run --unchecked raw drawing --start 1000000B")
+      == CommandResult { stdout: "hell!\n" }
+
+    stop = "stopped at 10000037: it can't load from 00000006"
+    expect run_on("hello\n", "--start 10000037 --original raw")
+      == refusal("{stop}\nin the original at 10000019: load8 r3, [r1]")
+    expect run_on("hello\n", "--start 10000017 --max-steps 0")
+      == refusal("stopped at 10000017: it used up its 0 steps")
+    expect run_on("hello\n", "--start 10000017 --max-steps 2")
+      == refusal("stopped at 10000020: it used up its 2 steps")
+  })
+}
+
+test "--start runs nothing from inside an instruction, or outside the plugin" with scenarios {
+  options = each("", "--unchecked", "--original raw")
+  with_tool(() => {
+    save_rewritten(three_effects, "")
+    for address in ["10000018", "1000003d", "10000040", "0fffffff", "00000017", "ffffffff"] {
+      expect_no_start(address, options)
+    }
+
+    expect run_on("ink", "--start 1000001B {options}") == refusal("it can't start at 1000001b")
+
+    save_rewritten("", "")
+    expect_no_start("10000000", options)
+  })
+}
+
+test "--start goes by the listing, even in code that isn't in bundles" with scenarios {
+  with_tool(() => {
+    write_file("plugin", assembler.assemble("bytes 255\npad 29\nset r3, 0x01010101\nhalt\nbytes 3"))
+    for address in ["10000000", "10000020", "10000025"] { expect_no_start(address, "--unchecked") }
+    for address in ["10000001", "1000001e", "10000024"] {
+      expect run_on("ink", "--unchecked --start {address}") == CommandResult { stdout: "ink" }
+    }
+  })
+}
+
+test "--start only skips a mask with --unchecked" with scenarios {
+  with_tool(() => {
+    save_rewritten("and r0, r0, 0xffffff\nor r0, r0, 0x20000000\nstore8 [r0], r1\nhalt", "")
+    expect_no_start("10000006")
+    expect_no_start("1000000c")
+    expect run_on("ink", "--start 1000000c --unchecked")
+      == refusal("it overwrote 1 byte of the open drawing")
+  })
+}
+
+test "--start refuses an effect that shares an earlier one's mask, but not one between them"
+    with scenarios {
+  with_tool(() => {
+    save_rewritten("store8 [r2], r1\nhalt\nmove r3, r1\nhalt\nstore8 [r2+1], r1\nhalt", "")
+    expect run_on("ink", "--start 10000011") == CommandResult { stdout: "ink" }
+    expect_no_start("10000014")
+  })
+}
+
+test "the other refusals come before that of --start" with scenarios {
+  command =
+    each("run raw drawing", "run plugin missing", "run raw drawing --unchecked --original raw")
+  with_tool(() => {
+    save_rewritten(three_effects, "")
+    write_file("drawing", "ink")
+    refused = run_command(command)
+    expect refused.exit_code != 0 and run_command("{command} --start 10000001") == refused
+  })
+}
+
+test "--start takes eight hex digits, and nothing else" with scenarios {
+  address = each(
+    "17",
+    "",
+    "1000017",
+    "010000017",
+    "0x10000017",
+    "0x100017",
+    "+1000017",
+    "1000_017",
+    "1000001g",
+  )
+  with_tool(() => {
+    save_rewritten(three_effects, "")
+    expect run_on("ink", "--start={address}").exit_code == 2
+  })
+}
+
 test "a missing file or a wrong command line exits with 2" with scenarios {
   with_tool(() => {
     expect run_command("assemble x.s -o x")

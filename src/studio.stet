@@ -1,12 +1,14 @@
 // Runs a plugin beside the open drawing.
 //
-// The plugin starts at its first byte. r0 points to the drawing, r1 has its size, r2 points to the
-// canvas, and r13 to the end of the data, for a stack. The canvas is a copy of the drawing at the
-// start of the plugin's data, and what's in it when the plugin halts is the plugin's result.
+// The plugin starts at its first byte, or at an instruction that the user names. r0 points to the
+// drawing, r1 has its size, r2 points to the canvas, and r13 to the end of the data, for a stack.
+// The canvas is a copy of the drawing at the start of the plugin's data, and what's in it when the
+// plugin halts is the plugin's result.
 import core/layout
 import core/verifier
 import ./machine { Machine, Memory, Registers, State, Stop, after_steps, running, stepped }
 import ./safety
+import ./starts
 
 // The canvas takes at most half of the data, which leaves the rest for tables and a stack.
 pub const max_drawing_size = layout.data_size / 2
@@ -16,19 +18,43 @@ pub type Drawing = List<u8> where it.size <= max_drawing_size
 // How a run ended. `stop` is none if the plugin used up its steps.
 pub data Outcome { stop: Stop?, steps: Int, machine: Machine }
 
-// Runs the plugin if the verifier accepts it.
-pub fn run(code: [u8], drawing: Drawing, max_steps: Int) -> Outcome fails verifier.Rejection {
-  claim succeeds == verifier.is_fenced(code)
+// The plugin can't start at the address that was named.
+pub data BadStart { address: u32 }
+
+// Runs the plugin if the verifier accepts it, and allows any start that's named.
+pub fn run(code: [u8], drawing: Drawing, max_steps: Int, start: u32? = none) -> Outcome
+    fails verifier.Rejection | BadStart {
+  claim (fails verifier.Rejection) == not verifier.is_fenced(code)
+  claim if start is none { succeeds == verifier.is_fenced(code) }
   claim if succeeds { did_no_harm(result, drawing) }
-  claim if succeeds { result.state() == run_from_start(code, drawing, max_steps) }
+  claim if succeeds {
+    result.state() == run_from(code, drawing, start else layout.code_start, max_steps)
+  }
 
   verifier.verify(code)
-  run_unchecked(code, drawing, max_steps)
+  pc = first_pc(code, start)
+  if start is not none and not verifier.allows_start(code, Int(pc) - layout.code_start) {
+    fail BadStart { address: pc }
+  }
+
+  run_unchecked(code, drawing, max_steps, pc)
+}
+
+// Returns where a run begins. If no start is named, there needn't be an instruction there.
+pub fn first_pc(code: [u8], start: u32?) -> u32 fails BadStart {
+  address = start else return layout.code_start
+  if not starts.can_start(code, address) { fail BadStart { address } }
+  address
 }
 
 // Runs any code at all, to show what the fence is for.
-pub fn run_unchecked(code: [u8], drawing: Drawing, max_steps: Int) -> Outcome {
-  claim result.state() == run_from_start(code, drawing, max_steps)
+pub fn run_unchecked(
+  code: [u8],
+  drawing: Drawing,
+  max_steps: Int,
+  start: u32 = layout.code_start,
+) -> Outcome {
+  claim result.state() == run_from(code, drawing, start, max_steps)
   claim if verifier.is_fenced(code) { did_no_harm(result, drawing) }
   claim before Memory.store(_, address, width, _) {
     if verifier.is_fenced(code) { safety.is_in_region(address, width.size) }
@@ -38,7 +64,7 @@ pub fn run_unchecked(code: [u8], drawing: Drawing, max_steps: Int) -> Outcome {
     if verifier.is_fenced(code) { safety.is_confined(code, next.pc, next.registers) }
   }
 
-  var machine = first_machine(drawing)
+  var machine = first_machine(drawing, start)
 
   // The plugin starts at an entry, where nothing is assumed of the registers.
   proof safety.entries_are_on_track(code, machine.pc, machine.registers)
@@ -46,7 +72,7 @@ pub fn run_unchecked(code: [u8], drawing: Drawing, max_steps: Int) -> Outcome {
   var steps = 0
   while steps < max_steps {
     invariant after_steps(code, running(machine), max_steps - steps)
-      == run_from_start(code, drawing, max_steps)
+      == run_from(code, drawing, start, max_steps)
     invariant if verifier.is_fenced(code) {
       safety.is_on_track(code, machine.pc, machine.registers) and machine.memory.drawing == drawing
     }
@@ -87,8 +113,8 @@ inline fn step(edit machine: Machine, code: [u8]) -> Stop? {
   stop
 }
 
-pub spec fn run_from_start(code: [u8], drawing: Drawing, steps: Int) -> State {
-  after_steps(code, running(first_machine(drawing)), steps)
+pub spec fn run_from(code: [u8], drawing: Drawing, start: u32, steps: Int) -> State {
+  after_steps(code, running(first_machine(drawing, start)), steps)
 }
 
 spec fn Outcome.state(self) -> State { State { machine: @machine, stop: @stop } }
@@ -106,12 +132,12 @@ spec fn is_harmless_stop(stop: Stop?) -> Bool {
   }
 }
 
-pub fn first_machine(drawing: Drawing) -> Machine {
+pub fn first_machine(drawing: Drawing, start: u32 = layout.code_start) -> Machine {
   var plugin_data = List.filled(layout.data_size, u8(0))
   plugin_data[..drawing.size].copy_from(drawing)
   Machine {
     registers: first_registers(drawing),
-    pc: layout.code_start,
+    pc: start,
     memory: Memory { plugin_data, drawing },
   }
 }
