@@ -7,7 +7,7 @@
 import core/isa { Access, Instruction, Register }
 import core/layout { bundle_size }
 import ./hints { scratch }
-import ./machine { Machine, address_of }
+import ./machine { Machine, Registers, address_of }
 import ./plan
 
 // The ordinary form bends a stray store or jump into the plugin's region. The strict one stops.
@@ -81,25 +81,41 @@ pub fn stray_at(code: [u8], stopped: Machine) -> Stray? {
     }
   }
 
-  at = Int(stopped.pc) - layout.code_start
-  if not (0 <= at < min(code.size, layout.max_code_size)) or at % bundle_size != trap_offset {
+  match try check_at(code, Int(stopped.pc) - layout.code_start - trap_offset) {
+    :store(access) => :store(address_of(access, stopped.registers))
+    :jump(register) => :jump(stopped.registers[register])
+  }
+}
+
+// Returns what's checked, if a bundle starts at this offset and has a whole check.
+pub fn check_at(code: [u8], start: Int) -> Aim? {
+  if not (0 <= start < min(code.size, layout.max_code_size) - trap_offset)
+      or start % bundle_size != 0 {
     return none
   }
 
-  aim: Aim = match try isa.decode(code[at + 1..]) {
+  aim: Aim = match try isa.decode(code[start + trap_offset + 1..]) {
     :load(_, access) => :store(access)
     :move(_, register) => :jump(register)
     else => return none
   }
 
-  var read_to = at - trap_offset
-  for instruction in instructions(aim, u32(layout.code_start + read_to + bundle_size)) {
+  var read_to = start
+  for instruction in instructions(aim, u32(layout.code_start + start + bundle_size)) {
     if isa.decode(code[read_to..]) != instruction { return none }
     read_to += instruction.size()
   }
 
+  aim
+}
+
+// Whether a check would pass, if it were run with these registers.
+pub fn would_pass(aim: Aim, registers: Registers) -> Bool {
   match aim {
-    :store(access) => :store(address_of(access, stopped.registers))
-    :jump(register) => :jump(stopped.registers[register])
+    :store(access) => {
+      offset = Int(address_of(access, registers)) - layout.data_start
+      0 <= offset <= layout.data_size - access.width.size
+    }
+    :jump(register) => layout.is_entry(registers[register])
   }
 }

@@ -152,7 +152,7 @@ fn run(plugin: cli.File, drawing_file: cli.File, options: RunOptions) {
   start = options.start?.value
   outcome = {
     if options.unchecked {
-      studio.run_unchecked(code, drawing, max_steps, studio.first_pc(code, start))
+      studio.run_unchecked(code, drawing, max_steps, studio.first_pc(code, drawing, start))
     } else {
       studio.run(code, drawing, max_steps, start)
     }

@@ -333,6 +333,37 @@ test "--start refuses an effect that shares an earlier one's mask, but not one b
   })
 }
 
+test "--start begins a strict form at any effect, but never partway through a check"
+    with scenarios {
+  options = each("", "--unchecked")
+  with_tool(() => {
+    save_rewritten(three_effects, "--strict")
+    expect run_on("hello\n", "--start 10000051 {options}") == CommandResult { stdout: "hell!\n" }
+    for address in ["10000026", "1000002c", "10000032", "10000038", "10000039", "1000003d"] {
+      expect_no_start(address, options)
+    }
+  })
+}
+
+test "--start only skips a check that would pass" with scenarios {
+  options = each("", "--unchecked")
+  with_tool(() => {
+    save_rewritten("store8 [r2], r3\nhalt", "--strict")
+    expect run_on("ink", "--start 10000020 {options}") == run_on("ink")
+
+    save_rewritten("store8 [r0], r3\nhalt", "--strict")
+    expect run_on("ink", "--start 10000000 {options}")
+      == refusal("stopped at 10000018: stray store to 40000000")
+    expect_no_start("10000020", options)
+    expect run_on("ink", "--start 10000030 {options}") == CommandResult { stdout: "ink" }
+
+    // A call has padding between its check and its mask.
+    save_rewritten("call r1", "--strict")
+    expect_no_start("10000020", options)
+    expect_no_start("10000032", options)
+  })
+}
+
 test "the other refusals come before that of --start" with scenarios {
   command =
     each("run raw drawing", "run plugin missing", "run raw drawing --unchecked --original raw")

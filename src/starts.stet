@@ -1,10 +1,19 @@
 // Where a run may begin, with or without the fence. The verifier has a rule of its own about masks.
 import core/isa
-import core/layout
+import core/layout { bundle_size }
+import ./checks { Aim }
+import ./machine { Registers }
 
-pub fn can_start(code: [u8], address: u32) -> Bool {
+pub fn can_start(code: [u8], address: u32, registers: Registers) -> Bool {
   at = Int(address) - layout.code_start
-  0 <= at < code.size and is_listed(code, at)
+  if not (0 <= at < code.size and is_listed(code, at)) { return false }
+
+  // Part of a check would call a sound store stray.
+  into_bundle = at % bundle_size
+  if into_bundle > 0 and checks.check_at(code, at - into_bundle) is not none { return false }
+
+  aim = skipped_check(code, at) else return true
+  checks.would_pass(aim, registers)
 }
 
 // Whether `list` shows an instruction here. Another's operands or filling may decode as one too.
@@ -14,4 +23,19 @@ fn is_listed(code: [u8], start: Size) -> Bool {
   var at = 0
   while at < start { at += isa.decode(code[at..])?.size() else 1 }
   at == start and isa.decode(code[at..]) is not none
+}
+
+// Returns what the bundle before this one checks, if that store or jump is still to come.
+fn skipped_check(code: [u8], start: Size) -> Aim? {
+  require start < code.size
+
+  var at = start - start % bundle_size
+  aim = try checks.check_at(code, at - bundle_size)
+  while at < start {
+    instruction = try isa.decode(code[at..])
+    if checks.aim_of(:strict, instruction) is not none { return none }
+    at += instruction.size()
+  }
+
+  aim
 }

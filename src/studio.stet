@@ -32,7 +32,7 @@ pub fn run(code: [u8], drawing: Drawing, max_steps: Int, start: u32? = none) -> 
   }
 
   verifier.verify(code)
-  pc = first_pc(code, start)
+  pc = first_pc(code, drawing, start)
   if start is not none and not verifier.allows_start(code, Int(pc) - layout.code_start) {
     fail BadStart { address: pc }
   }
@@ -41,9 +41,9 @@ pub fn run(code: [u8], drawing: Drawing, max_steps: Int, start: u32? = none) -> 
 }
 
 // Returns where a run begins. If no start is named, there needn't be an instruction there.
-pub fn first_pc(code: [u8], start: u32?) -> u32 fails BadStart {
+pub fn first_pc(code: [u8], drawing: Drawing, start: u32?) -> u32 fails BadStart {
   address = start else return layout.code_start
-  if not starts.can_start(code, address) { fail BadStart { address } }
+  if not starts.can_start(code, address, first_registers(drawing)) { fail BadStart { address } }
   address
 }
 
