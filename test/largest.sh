@@ -37,6 +37,8 @@ echo 'pad 31' | cat stores.s - > full.s
 [ "$("$PROGRAM" verify strict)" = "accepted: 524,287 bundles" ]
 expect_refusal 'stray store to 40000000' run strict drawing --original full
 grep -qxF 'in the original at 100ffff8: store8 [r0], r1' err
+expect_refusal 'stray store to 40000000' run strict drawing --start 10ffff80 --max-steps 5 --original full
+expect_refusal "it can't start at 10ffffa0" run strict drawing --start 10ffffa0
 
 # Neither leaves room for another store: one has a bundle for its check, and the other has none.
 for source in stores.s full.s; do
@@ -53,6 +55,8 @@ head -c $max_code /dev/zero > traps
 cmp traps same
 "$PROGRAM" verify traps
 expect_refusal 'in the original at 10000000: trap' run same drawing --original traps
+expect_refusal 'in the original at 10ffffdf: trap' run same drawing --start 10ffffdf --original traps
+expect_refusal "it can't start at 10ffffe0" run same drawing --start 10ffffe0
 
 echo 'call a0' | cat - calls.s > more.s
 "$PROGRAM" assemble more.s -o more
