@@ -6,6 +6,7 @@
 // in a way that neither a plugin nor a mask does.
 import core/isa { Access, Instruction, Register }
 import core/layout { bundle_size }
+import ./checking
 import ./hints { scratch }
 import ./machine { Machine, Registers, address_of }
 import ./plan
@@ -89,6 +90,18 @@ pub fn stray_at(code: [u8], stopped: Machine) -> Stray? {
 
 // Returns what's checked, if a bundle starts at this offset and has a whole check.
 pub fn check_at(code: [u8], start: Int) -> Aim? {
+  claim if result is some(found) {
+    start % bundle_size == 0 and plan.has_check(code, start, found)
+  }
+
+  claim every aim: Aim {
+    if code.size <= layout.max_code_size
+        and start % bundle_size == 0
+        and plan.has_check(code, start, aim) {
+      result == aim
+    }
+  }
+
   if not (0 <= start < min(code.size, layout.max_code_size) - trap_offset)
       or start % bundle_size != 0 {
     return none
@@ -111,6 +124,8 @@ pub fn check_at(code: [u8], start: Int) -> Aim? {
 
 // Whether a check would pass, if it were run with these registers.
 pub fn would_pass(aim: Aim, registers: Registers) -> Bool {
+  claim result == not checking.is_stray(aim, registers)
+
   match aim {
     :store(access) => {
       offset = Int(address_of(access, registers)) - layout.data_start

@@ -11,6 +11,8 @@ import ./checks { Form }
 import ./listing
 import ./machine
 import ./rewriter
+import ./safety
+import ./starts
 import ./studio
 import ./translation
 
@@ -133,8 +135,16 @@ fn verify(plugin: cli.File) {
 
 // Prints the plugin's result. The open drawing is a copy in memory, and its file is never written.
 fn run(plugin: cli.File, drawing_file: cli.File, options: RunOptions) {
-  claim before studio.run_unchecked(running, _, _, _) {
-    options.unchecked or verifier.is_fenced(running)
+  claim before studio.run_unchecked(running, _, _, pc) {
+    options.unchecked or safety.is_fenced_from(running, pc)
+  }
+
+  // It begins at the instruction that was named, or at the first byte if none was.
+  claim before studio.run_unchecked(running, _, _, pc) {
+    match options.start {
+      some(named) => pc == named.value and starts.is_instruction(running, pc - layout.code_start)
+      none => pc == layout.code_start
+    }
   }
 
   // With `--original`, what's run is what the rewriter makes of that file.

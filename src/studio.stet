@@ -7,7 +7,7 @@
 import core/layout
 import core/verifier
 import ./machine { Machine, Memory, Registers, State, Stop, after_steps, running, stepped }
-import ./safety
+import ./safety { is_fenced_from }
 import ./starts
 
 // The canvas takes at most half of the data, which leaves the rest for tables and a stack.
@@ -26,6 +26,12 @@ pub fn run(code: [u8], drawing: Drawing, max_steps: Int, start: u32? = none) -> 
     fails verifier.Rejection | BadStart {
   claim (fails verifier.Rejection) == not verifier.is_fenced(code)
   claim if start is none { succeeds == verifier.is_fenced(code) }
+  claim if start is some(address) {
+    succeeds
+      == (is_fenced_from(code, address)
+        and starts.can_start(code, address, first_registers(drawing)))
+  }
+
   claim if succeeds { did_no_harm(result, drawing) }
   claim if succeeds {
     result.state() == run_from(code, drawing, start else layout.code_start, max_steps)
@@ -55,29 +61,31 @@ pub fn run_unchecked(
   start: u32 = layout.code_start,
 ) -> Outcome {
   claim result.state() == run_from(code, drawing, start, max_steps)
-  claim if verifier.is_fenced(code) { did_no_harm(result, drawing) }
+  claim if is_fenced_from(code, start) { did_no_harm(result, drawing) }
   claim before Memory.store(_, address, width, _) {
-    if verifier.is_fenced(code) { safety.is_in_region(address, width.size) }
+    if is_fenced_from(code, start) { safety.is_in_region(address, width.size) }
   }
 
   claim before step(next, _) {
-    if verifier.is_fenced(code) { safety.is_confined(code, next.pc, next.registers) }
+    if is_fenced_from(code, start) { safety.is_confined(code, next.pc, next.registers) }
   }
 
   var machine = first_machine(drawing, start)
 
-  // The plugin starts at an entry, where nothing is assumed of the registers.
-  proof safety.entries_are_on_track(code, machine.pc, machine.registers)
+  // Nothing is assumed of the registers where the plugin starts.
+  proof if is_fenced_from(code, start) {
+    safety.starts_are_on_track(code, start, machine.registers)
+  }
 
   var steps = 0
   while steps < max_steps {
     invariant after_steps(code, running(machine), max_steps - steps)
       == run_from(code, drawing, start, max_steps)
-    invariant if verifier.is_fenced(code) {
+    invariant if is_fenced_from(code, start) {
       safety.is_on_track(code, machine.pc, machine.registers) and machine.memory.drawing == drawing
     }
 
-    prove if verifier.is_fenced(code) {
+    prove if is_fenced_from(code, start) {
       safety.is_confined(code, machine.pc, machine.registers)
     } by {
       safety.on_track_is_confined(code, machine.pc, machine.registers)

@@ -90,9 +90,16 @@ fn verify_bundle(code: [u8], start: Size) {
 pub fn allows_start(code: [u8], start: Size) -> Bool {
   require start < code.size, code.size % bundle_size == 0
 
+  claim result == runs_safely(rest_of_bundle(code, start), no_facts)
+  claim if is_fenced(code) and start % bundle_size == 0 { result } by {
+    what_passes_runs_safely(bundle_at(code, start / bundle_size), no_facts)
+  }
+
   end = start - start % bundle_size + bundle_size
   var facts = no_facts, at = start
   while at < end {
+    invariant runs_safely(code[at..end], facts) == runs_safely(code[start..end], no_facts)
+
     instruction = isa.decode(code[at..end]) else return false
     if objection(facts, instruction) is not none { return false }
     if not may_run_on(instruction) { return true }
@@ -202,5 +209,32 @@ pub proof fn checking_resumes(bytes: [u8], at: Int, facts: Facts) {
   if at > 0 and isa.decode(bytes[..at]) is some(first) {
     isa.decoding_is_local(bytes, at)
     checking_resumes(bytes[first.size()..], at - first.size(), learned(facts, first))
+  }
+}
+
+pub spec fn rest_of_bundle(code: [u8], at: Int) -> [u8] {
+  require 0 <= at < code.size
+
+  code[at..min(at - at % bundle_size + bundle_size, code.size)]
+}
+
+// Whether all that a run can reach in the rest of a bundle may run, given these facts at first.
+pub spec fn runs_safely(bytes: [u8], facts: Facts) -> Bool {
+  if bytes.size == 0 { return true }
+  if bytes.size > bundle_size { return false }
+  instruction = isa.decode(bytes) else return false
+  if objection(facts, instruction) is not none { return false }
+  not may_run_on(instruction)
+    or runs_safely(bytes[instruction.size()..], learned(facts, instruction))
+}
+
+pub proof fn what_passes_runs_safely(bytes: [u8], facts: Facts) {
+  require facts_after(bytes, facts) is not none
+  decreases bytes.size
+
+  claim runs_safely(bytes, facts)
+
+  if isa.decode(bytes) is some(first) {
+    what_passes_runs_safely(bytes[first.size()..], learned(facts, first))
   }
 }
