@@ -83,7 +83,7 @@ pub proof fn check_runs(code: [u8], cursor: Cursor, aim: Aim, before: Machine) {
   third = executed(second.machine, check[2])
   masking.padding_runs(code, cursor.at, at, before)
   instruction_runs(code, at, check[0], start)
-  machine.leads_on(code, running(before), running(start), first, 1, 1)
+  machine.leads_on(code, running(before), running(start), first, 1, 1)  // The pad took a step.
   instruction_runs(code, at + 6, check[1], first.machine)
   machine.leads_on(code, running(before), first, second, 2, 1)  // Each instruction adds a step.
   instruction_runs(code, at + 12, check[2], second.machine)
