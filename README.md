@@ -19,6 +19,24 @@ examples/rain.s is a faulty plugin, which paints on the open drawing and not on 
 
 examples/mirror.s is a sound one, with calls, a stack and a table. `run --max-steps N` stops a plugin that doesn't halt. `run` prints the canvas byte for byte, even to a terminal, so a plugin can send control codes to that. The exit code is 1 if an input is refused or a run goes wrong, and 2 for a wrong command line or a file that can't be read or written.
 
+## Starting at another effect
+
+examples/effects.s has three effects, each ending in `halt`. `run --start ADDRESS` begins at an instruction of the plugin that's being run, with the usual registers and canvas. ADDRESS is eight hex digits in either case, as `list` prints it.
+
+    tmp/fence assemble examples/effects.s -o tmp/effects
+    tmp/fence rewrite tmp/effects -o tmp/effects.fenced
+    tmp/fence list tmp/effects.fenced                                    # the second effect is at 10000017
+    tmp/fence run tmp/effects.fenced examples/cat.txt --start 10000017   # the cat ends in a "!"
+    tmp/fence run tmp/effects.fenced examples/cat.txt --start 10000018   # it can't start at 10000018
+
+It works with `--unchecked` and `--original`, and `--max-steps` counts from there. Nothing runs, and the exit code is 1, if the address is:
+
+- inside an instruction, or outside the plugin
+- between a mask and a store or jump that the run could go on to, unless it's `--unchecked`
+- in a strict form, partway through a check, or between a check and a store or jump that would be stray
+
+**The second can rule out an effect's own first instruction,** if the effect relies on a mask or a `set` in the one before it. Run its strict form, which has a mask for each store, or put `pad 31` before the effect and rewrite it.
+
 ## The machine
 
 It has sixteen 32-bit registers and no memory protection. A plugin's file is just its code, and src/core/isa.stet has the encoding.
@@ -74,13 +92,13 @@ Each store and indirect jump gets a bundle that checks it (src/checks.stet), and
 
 ## What's proved
 
-These hold for any bytes that the verifier accepts, whoever made them, as src/machine.stet runs them. The claims are in src/studio.stet and src/safety.stet.
+These hold for any bytes that the verifier accepts, whoever made them, as src/machine.stet runs them from the first byte or from any `--start` that's allowed without `--unchecked`. The claims are in src/studio.stet and src/safety.stet.
 
 - Every store that the plugin attempts is inside its region, and the open drawing is unchanged.
-- Every jump is to the start of a bundle in the plugin's code space. The plugin is just as safe from there whatever the registers hold, so no jump lands between a mask and what it protects.
+- Every jump is to the start of a bundle in the plugin's code space. The plugin is just as safe from there whatever the registers hold, so no jump lands between a mask and what it protects. The same goes for where a run starts.
 - No instruction crosses a bundle boundary.
 
-These hold of the rewriter, for both forms. The claims are in src/rewriter.stet, src/translation.stet and src/fidelity.stet.
+These hold of the rewriter, for both forms, and of runs from the first byte. The claims are in src/rewriter.stet, src/translation.stet and src/fidelity.stet.
 
 - The verifier accepts everything that it produces.
 - It always ends, and never panics.
@@ -91,7 +109,7 @@ These hold of the rewriter, for both forms. The claims are in src/rewriter.stet,
 
 That last proof takes *behaves* from src/conduct.stet. The plugin stores only in its data, and jumps through a register only if that holds a code address from `address` or a call. It may copy such an address, save it as a word, load it back, and compare it with another or with a number outside the code space, such as 0. It does nothing else with one, and leaves none on the canvas. The proof says nothing of any other plugin's result, or of one that never stops.
 
-These hold of strays. The claims are in src/catching.stet and src/innocence.stet.
+These hold of strays, in runs from the first byte. The claims are in src/catching.stet and src/innocence.stet.
 
 - A plugin that behaves up to a stray store is stopped at that very store in its strict form, which `--original` finds. The address that's found is the true one. If the store's base is a code address, it's where that has moved to.
 - A plugin that behaves throughout is never called stray, even if it never stops.
@@ -104,6 +122,8 @@ And these hold of the verifier and the commands.
 - `verify` only says "accepted" if the verifier accepts the whole file that it was given. `rewrite` only saves the rewritten form of its file, only to `--out`, and has done so if it succeeds.
 - `run` only runs code that the verifier accepts, unless it's given `--unchecked`. No other command runs any.
 - With `--original`, `run` only runs a rewritten form of that file, and both forms are recognized. The instruction that's found for an address is the one whose code, check, mask or leading padding is there.
+- With `--start`, `run` only begins at that address, and only if reading the plugin from its first byte finds an instruction there. Without it, `run` begins at the first byte.
+- A run never starts partway through a check, or at the bundle after one that would have failed. An instruction is only refused as a start if there's a check in its bundle or a failing one in the bundle before, or if what it can reach in its bundle doesn't pass the verifier by itself. The claims are in src/starts.stet and src/studio.stet.
 - Decoding an instruction undoes encoding it.
 
 ## What's only tested
@@ -111,6 +131,7 @@ And these hold of the verifier and the commands.
 - That the machine does what the tables above say. The proofs take it and the decoder as they are.
 - That the rewriter does leave out the masks that "The fence" lists.
 - That a whole run stops at its first stray jump. The check is proved to trap on just the targets that are stray, but a plugin that makes one up doesn't behave.
+- That a run with `--start` gives its effect's picture, and reports just the real strays. Also how ADDRESS is read, and which later instructions are refused in the bundle after a failing check.
 - That examples/mirror.s and the generated plugins behave, in the proof's sense.
 - The assembler, the listing, the messages, the exit codes, which fault the verifier reports, that `--strict` picks the strict form, and that `run` prints the canvas, and the stray and the instruction that were found.
 

@@ -330,6 +330,10 @@ test "--start refuses an effect that shares an earlier one's mask, but not one b
     save_rewritten("store8 [r2], r1\nhalt\nmove r3, r1\nhalt\nstore8 [r2+1], r1\nhalt", "")
     expect run_on("ink", "--start 10000011") == CommandResult { stdout: "ink" }
     expect_no_start("10000014")
+
+    // README.md gives this way round it.
+    save_rewritten("store8 [r2], r1\nhalt\npad 31\nset r3, 33\nstore8 [r2+1], r3\nhalt", "")
+    expect run_on("ink", "--start 10000040") == CommandResult { stdout: "i!k" }
   })
 }
 
