@@ -5,7 +5,7 @@
 
 ## Rules that must always hold
 1. An accepted plugin never stores outside its own region, so it can't overwrite the open drawing.
-2. An accepted plugin never jumps out of its own code, and never jumps or starts between a mask and the instruction that it protects.
+2. An accepted plugin never jumps out of its own code, or between a mask and the instruction that it protects. Nor does it start where it could reach that instruction without the mask.
 3. No instruction of an accepted plugin crosses a bundle boundary.
 4. The verifier decides from the plugin's bytes alone, in one pass, and trusts nothing of the rewriter's.
 5. The verifier accepts everything that the rewriter produces.

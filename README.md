@@ -95,7 +95,7 @@ Each store and indirect jump gets a bundle that checks it (src/checks.stet), and
 These hold for any bytes that the verifier accepts, whoever made them, as src/machine.stet runs them from the first byte or from any `--start` that's allowed without `--unchecked`. The claims are in src/studio.stet and src/safety.stet.
 
 - Every store that the plugin attempts is inside its region, and the open drawing is unchanged.
-- Every jump is to the start of a bundle in the plugin's code space. The plugin is just as safe from there whatever the registers hold, so no jump lands between a mask and what it protects. The same goes for where a run starts.
+- Every jump is to the start of a bundle in the plugin's code space. The plugin is just as safe from there whatever the registers hold, so no jump lands between a mask and what it protects. It's also safe from where it starts whatever they hold, so no start skips a mask that it needs.
 - No instruction crosses a bundle boundary.
 
 These hold of the rewriter, for both forms, and of runs from the first byte. The claims are in src/rewriter.stet, src/translation.stet and src/fidelity.stet.
