@@ -95,7 +95,8 @@ Each store and indirect jump gets a bundle that checks it (src/checks.stet), and
 These hold for any bytes that the verifier accepts, whoever made them, as src/machine.stet runs them from the first byte or from any `--start` that's allowed without `--unchecked`. The claims are in src/studio.stet and src/safety.stet.
 
 - Every store that the plugin attempts is inside its region, and the open drawing is unchanged.
-- Every jump is to the start of a bundle in the plugin's code space. The plugin is just as safe from there whatever the registers hold, so no jump lands between a mask and what it protects. It's also safe from where it starts whatever they hold, so no start skips a mask that it needs.
+- Every jump is to the start of a bundle in the plugin's code space.
+- No jump or start skips a mask that's needed: the plugin stays confined from there, whatever the registers hold. A start may still skip the `add` before a mask, and that store then goes to the wrong place in the data.
 - No instruction crosses a bundle boundary.
 
 These hold of the rewriter, for both forms, and of runs from the first byte. The claims are in src/rewriter.stet, src/translation.stet and src/fidelity.stet.
@@ -103,9 +104,9 @@ These hold of the rewriter, for both forms, and of runs from the first byte. The
 - The verifier accepts everything that it produces.
 - It always ends, and never panics.
 - It refuses every plugin that has bytes that aren't instructions, names r15 or has a bad target. The reason that it gives is true, and for those three it points to such an instruction.
-- It takes every other plugin that fits the code space, both as it is and once it's packed as src/plan.stet describes. Packing never takes more than a bundle for an instruction, and one more for a check. So there's always room for 524,287 instructions, or 262,143 in a strict form.
+- It takes every other plugin that fits the code space, both before and after packing. There's always room for 524,287 instructions, or 262,143 in a strict form.
 - A plugin that has no ordinary form has no strict one.
-- A plugin that behaves and stops does so for the same reason after it's rewritten, with the same canvas, in at most seven times as many steps, or twelve times in its strict form. So each mask that's shared or left out was redundant.
+- A plugin that behaves and stops does so for the same reason after it's rewritten, with the same canvas, in at most seven times as many steps, or twelve times in its strict form. So in such a run, each mask that's shared or left out was redundant.
 
 That last proof takes *behaves* from src/conduct.stet. The plugin stores only in its data, and jumps through a register only if that holds a code address from `address` or a call. It may copy such an address, save it as a word, load it back, and compare it with another or with a number outside the code space, such as 0. It does nothing else with one, and leaves none on the canvas. The proof says nothing of any other plugin's result, or of one that never stops.
 
@@ -115,25 +116,28 @@ These hold of strays, in runs from the first byte. The claims are in src/catchin
 - A plugin that behaves throughout is never called stray, even if it never stops.
 - A plugin's own `trap` is never called stray, and nor is any stop of an ordinary form, however the plugin behaves.
 
-And these hold of the verifier and the commands.
+And these hold of the verifier and the commands. The proofs limit what a command may accept, save or run. That it does go ahead with good input is only tested.
 
 - The verifier's answer depends on the bytes alone, and it never panics or allocates.
 - It makes one pass. It takes the bundles in order, each once, and decodes each instruction once, apart from one that it's about to reject. That's a proof about decoding, so it wouldn't notice a loop that read the bytes some other way.
 - `verify` only says "accepted" if the verifier accepts the whole file that it was given. `rewrite` only saves the rewritten form of its file, only to `--out`, and has done so if it succeeds.
 - `run` only runs code that the verifier accepts, unless it's given `--unchecked`. No other command runs any.
-- With `--original`, `run` only runs a rewritten form of that file, and both forms are recognized. The instruction that's found for an address is the one whose code, check, mask or leading padding is there.
+- With `--original`, `run` only runs the ordinary or strict form of that file. The instruction that it finds for an address is the one whose code, check, mask or leading padding is there.
 - With `--start`, `run` only begins at that address, and only if reading the plugin from its first byte finds an instruction there. Without it, `run` begins at the first byte.
-- A run never starts partway through a check, or at the bundle after one that would have failed. An instruction is only refused as a start if there's a check in its bundle or a failing one in the bundle before, or if what it can reach in its bundle doesn't pass the verifier by itself. The claims are in src/starts.stet and src/studio.stet.
+- A run never starts partway through a check, or at the first instruction after a check that would have failed. With `--unchecked`, this is only tested. The claims are in src/starts.stet and src/studio.stet.
+- Only three things can rule out an accepted plugin's instruction as a start: a skipped mask, a check in its bundle, or a failing check in the bundle before.
 - Decoding an instruction undoes encoding it.
 
 ## What's only tested
 
-- That the machine does what the tables above say. The proofs take it and the decoder as they are.
+- That the machine does what "The machine" says, including its starting registers and which bytes are the canvas. The proofs take these and the decoder as they are.
+- That each command follows its command line, as in `--strict` picking the strict form, and that `run` uses the plugin, the drawing and the `--max-steps` that it was given.
 - That the rewriter does leave out the masks that "The fence" lists.
 - That a whole run stops at its first stray jump. The check is proved to trap on just the targets that are stray, but a plugin that makes one up doesn't behave.
-- That a run with `--start` gives its effect's picture, and reports just the real strays. Also how ADDRESS is read, and which later instructions are refused in the bundle after a failing check.
+- That a run with `--start` gives its effect's picture, and reports just the real strays. Also how ADDRESS is read, and that every start between a failing check and its store or jump is refused.
 - That examples/mirror.s and the generated plugins behave, in the proof's sense.
-- The assembler, the listing, the messages, the exit codes, which fault the verifier reports, that `--strict` picks the strict form, and that `run` prints the canvas, and the stray and the instruction that were found.
+- The assembler, the listing, the messages, the exit codes, and which fault the verifier reports.
+- That `run` prints what it found: the canvas, the stray and the original's instruction.
 
 ## How the proofs about rewritten code are laid out
 
