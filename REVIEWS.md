@@ -28,3 +28,31 @@ I made these slips in a copy, and the claims on `run` and on a rewritten plugin'
 - `run --original` refuses every strict form.
 - `run` takes its drawing from the wrong file.
 - The canvas is always empty. "The same canvas" is stated with the helper that `run` prints by.
+
+## 2027-01-08, a second review, at 92b1add
+
+**One bug found, a small one.** A `/` separates lines of assembly, and the drawing is `hello`.
+
+### The bug: `--original` blames the first instruction for a jump out of the code space
+- **Input.** Assemble `set r3, 33 / address r4, a / halt / jump r4 / a: halt` as `p`, and rewrite it as `p.fenced`. Its second effect is the `jump r4`. Run `run p.fenced drawing --unchecked --start 1000000d --original p`.
+- **The right answer.** The run stops at 00000000, since r4 is 0. README.md says that the second line "names the instruction that was under way or due next, or is `past the end of the original`", and the ticket says that `--start` works with both options. So that line should name `jump r4` at 1000000d, or no instruction.
+- **What it did.** It names an instruction of the first effect, which never ran and wasn't due to:
+
+      fence: p.fenced: stopped at 00000000: this is outside its code space
+      in the original at 10000000: set r3, 33
+
+A sound plugin shows it too. Rewrite `set r3, 33 / call a / halt / a: store8 [r2], r3 / jump r14`, and use `--start 1000005c` with the same options. All 392 of my generated runs that stopped below 10000000 named the first instruction. I only saw it with all three options together, and the exit code is rightly 1.
+
+### What I tried
+- 1,000 generated plugins, in both forms, against a build from before `--start`. The saved bytes, the summaries and 6,000 runs were the same. The counts of masks agree with the listings.
+- Every instruction of those forms as a start, with `--unchecked --original`, which is 44,745 runs. None panicked. I checked their `--original` line only for stops outside the code space.
+- 8,000 damaged forms against a verifier written apart from this one. It agreed on each verdict, and on the first fault's place and reason. Listing and then assembling them changed nothing but a `pad`'s filling.
+- Options that are repeated, joined by `=` or misplaced. Odd file names, hard and dangling links, devices, process substitution, a terminal, closed streams, and signals to a plugin that loops.
+- Sources with a byte order mark, in UTF-16 or Latin-1, with a line of 50 MB or with long labels, and half a million evenly spaced targets. The slowest took 3.3 seconds and 1 GB, to assemble the largest listing.
+
+### For the owner to decide
+These are in addition to the six above.
+
+1. **README.md's `pad 31` advice can change the picture of a plugin that came without its source.** The only way to edit one is through `list`, which prints targets as numbers, so they don't move. Take `store8 [r2], r1 / halt / set r3, 33 / store8 [r2+1], r3 / jump a / store8 [r2+2], r3 / pad 27 / a: halt`, whose second effect paints `h!llo` but can't be started in the ordinary form. List it, put `pad 31` after the first `halt`, assemble and rewrite. `--start 10000040` now prints `h!!lo` and exits with 0. Another plugin looped until its steps ran out. Should `list` print labels, or README.md say that the advice needs them?
+2. **Two plugins joined by `cat` can run each other's code.** Assemble `set r3, 42 / set r4, 0 / store8 [r2], r3 / halt` and `set r3, 33 / bne r1, r4, a / a: store8 [r2+1], r3 / halt`, join the two files and rewrite them. The second paints `h!llo` alone, but `--start 10000031` prints `!ello` and exits with 0. Targets are absolute, and README.md doesn't warn that plugins have to be joined as sources.
+3. **`assemble` has no limit on its source's size.** `assemble /dev/zero -o p` was killed within 20 seconds, with exit code 137, apparently for lack of memory. A plugin or a drawing is only read up to its limit.
