@@ -324,6 +324,32 @@ test "--start only skips a mask with --unchecked" with scenarios {
   })
 }
 
+// The third follows a jump, and the fourth is faulty.
+const four_effects = """
+  first: store8 [r2], r1
+  halt
+  second: set r3, 33
+  store8 [r2+1], r3
+  jump done
+  third: store8 [r2+2], r1
+  done: halt
+  fourth: jump r4
+  """
+
+test "--start begins an effect that stores near where the one before it did" with scenarios {
+  with_tool(() => {
+    save_rewritten("store8 [r2], r1\nhalt\nset r3, 33\nstore8 [r2+1], r3\nhalt", "")
+    expect run_on("hello\n", "--start 10000011") == CommandResult { stdout: "h!llo\n" }
+
+    save_rewritten(four_effects, "")
+    expect run_command("rewrite raw -o plugin").stderr
+      == "27 bytes became 4 bundles, with 4 masks added and 0 omitted\n"
+    expect run_on("hello\n", "--start 10000011 --original raw")
+      == CommandResult { stdout: "h!llo\n" }
+    expect run_on("hello\n", "--start 1000003b") == CommandResult { stdout: "he\u{6}lo\n" }
+  })
+}
+
 test "--start refuses an effect that shares an earlier one's mask, but not one between them"
     with scenarios {
   with_tool(() => {
