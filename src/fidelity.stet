@@ -32,7 +32,7 @@ pub proof fn rewriting_keeps_the_result(
   steps: Int,
   limit: Int,
 ) {
-  require limit >= slowdown(form) * steps, behaves(code, drawing, steps)
+  require limit >= slowdown(form) * steps, behaves(code, drawing, code_start, steps)
 
   claim if rewriter.rewrite(code, form) returns new
       and studio.run_unchecked(code, drawing, steps) returns before
@@ -48,10 +48,10 @@ pub proof fn rewriting_keeps_the_result(
   }
 }
 
-// The plugin keeps the rules of conduct.stet for these steps, and leaves no code address on the
-// canvas.
-pub spec fn behaves(code: [u8], drawing: Drawing, steps: Int) -> Bool {
-  last_marks(code, Marks.new(), running(studio.first_machine(drawing)), steps) is some(marks)
+// The plugin keeps the rules of conduct.stet for these steps from the start, and leaves no code
+// address on the canvas.
+pub spec fn behaves(code: [u8], drawing: Drawing, start: u32, steps: Int) -> Bool {
+  last_marks(code, Marks.new(), running(studio.first_machine(drawing, start)), steps) is some(marks)
     and every at in 0..drawing.size { marks.is_plain(at) }
 }
 
@@ -256,7 +256,7 @@ pub proof fn copy_keeps_up(
 }
 
 // If the plugin behaves until it stops, the two are still in step when the copy has stopped too.
-proof fn runs_match(
+pub proof fn runs_match(
   new: [u8],
   code: [u8],
   form: Form,

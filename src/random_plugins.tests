@@ -101,3 +101,36 @@ fn access(edit rng: Rng, base: Str) -> Text {
   offset = offsets[rng.below(offsets.size)]
   if offset < 0 { "[{base}{offset}]" } else { "[{base}+{offset}]" }
 }
+
+// Returns the source of a few short effects, which tend to share bundles. Wherever it's started, it
+// stores only in the first 64 bytes of its data. It comes to a `halt` or a `trap`, unless it jumps
+// through a register that it hasn't set.
+pub fn effects(seed: Int) -> Text {
+  var rng = random.new(seed), text = ""
+  for _ in 0..4 {
+    for _ in 0..rng.below(4) { text.add("{stroke(edit rng)}\n") }
+    text.add(match rng.below(6) {
+      0 => "trap\n"
+      1 => "jump done\n"
+      2 => "jump r9\n"
+      3 => "address r9, done\njump r9\n"
+      else => "halt\n"
+    })
+  }
+
+  text + "done: halt\nfunction: store8 [r2+5], r1\njump r14\n"
+}
+
+fn stroke(edit rng: Rng) -> Text {
+  match rng.below(14) {
+    0 => "set r2, {0x2000_0000 + rng.below(4)}"
+    1 => "and r2, r1, 3\nor r2, r2, 0x20000000"
+    2 => "add r2, r2, 1"
+    3 => "address r9, done"
+    4 => "bne r1, r3, done"
+    5 => "call function"
+    6 => "pad {rng.between(1, 8)}"
+    7..=9 => "store8 [r2], r1"
+    else => "store8 [r2+{rng.between(1, 4)}], r1"
+  }
+}

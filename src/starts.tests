@@ -58,3 +58,36 @@ test "a strict form can start at each of the plugin's own instructions" (seed: u
     owner = next
   }
 }
+
+const blank: studio.Drawing = List.filled(64, u8('.'))
+
+// Expects a form to start at `start`, and to do what the original does from its offset `at`.
+fn expect_same_from(raw: [u8], at: Int, code: [u8], start: Int) {
+  after = studio.run(code, blank, 1000, u32(layout.code_start + start))
+  before = studio.run_unchecked(raw, blank, 100, u32(layout.code_start + at))
+  if before.stop == :left_code_space { return }  // It jumped through a register that wasn't set.
+
+  expect before.stop is some(:halted | :trapped)
+  expect after.stop == before.stop and after.canvas() == before.canvas()
+  expect checks.stray_at(code, after.machine) is none
+}
+
+test "every effect can be started, and gives the original's result" (seed: u32) {
+  raw = assembler.assemble(random_plugins.effects(seed))
+  form = each(checks.Form.all)
+  code = rewriter.rewrite(raw, form).code
+  var at = 0, start = 0
+  while isa.decode(raw[at..]) is some(last) and at + last.size() < raw.size {
+    at += last.size()
+    if last is not :halt | :trap | :jump(_) | :jump_via(_) { continue }
+
+    // It may be started at any padding that it was given, or after that.
+    while rewriter.origin_of(raw, form, start) != at { start += 1 }
+    expect_same_from(raw, at, code, start)
+    while isa.decode(code[start..]) is some(:pad(size))
+        and rewriter.origin_of(raw, form, start + size) == at {
+      start += size
+      expect_same_from(raw, at, code, start)
+    }
+  }
+}

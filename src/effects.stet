@@ -1,0 +1,198 @@
+// Why each of a plugin's effects stands alone once it's rewritten. None of this is built into the
+// program.
+import core/isa { Instruction }
+import core/layout { bundle_size, code_start }
+import core/verifier { Facts, learned, no_facts, rest_of_bundle, runs_safely }
+import ./checks { Form, aim_of }
+import ./conduct { Marks }
+import ./fidelity { is_rewriting, slowdown }
+import ./hints { Hints }
+import ./machine { running }
+import ./original { end_of, instruction_at, is_start, start_of }
+import ./plan { Cursor }
+import ./rewriter
+import ./safety
+import ./studio { Drawing }
+import ./translation { arrival_at, cursor_at, new_address, relocated }
+
+// An effect is whatever follows a `halt`, a `trap` or a jump.
+spec fn is_effect(code: [u8], at: Int) -> Bool {
+  0 < at < code.size
+    and is_start(code, at)
+    and instruction_at(code, start_of(code, at - 1))
+      is some(:halt | :trap | :jump(_) | :jump_via(_))
+}
+
+// The verifier allows a start at every effect, so none relies on a mask that it would skip.
+pub proof fn effect_skips_no_mask(code: [u8], form: Form, address: u32) {
+  require is_effect(code, address - code_start)
+
+  claim if rewriter.rewrite(code, form) returns new {
+    safety.is_fenced_from(new.code, new_address(code, form, address))
+  }
+
+  at = address - code_start
+  if rewriter.rewrite(code, form) returns new {
+    effect_has_no_hints(code, form, at)
+    translation.cursor_is_inside(code, form, at)
+    rest_runs_safely(new.code, code, form, at, no_facts)
+  }
+}
+
+// An effect that behaves and stops does so for the same reason after it's rewritten, with the same
+// canvas.
+pub proof fn effect_keeps_its_result(
+  code: [u8],
+  form: Form,
+  drawing: Drawing,
+  address: u32,
+  steps: Int,
+  limit: Int,
+) {
+  require is_effect(code, address - code_start)
+  require limit >= slowdown(form) * steps, fidelity.behaves(code, drawing, address, steps)
+
+  spec moved = new_address(code, form, address)
+  claim if rewriter.rewrite(code, form) returns new
+      and studio.run_unchecked(code, drawing, steps, address) returns before
+      and before.stop is not none
+      and studio.run(new.code, drawing, limit, moved) returns after {
+    after.stop == before.stop and after.canvas() == before.canvas()
+  }
+
+  if rewriter.rewrite(code, form) returns new {
+    effect_has_no_hints(code, form, address - code_start)
+    translation.cursor_is_inside(code, form, address - code_start)
+    raw = running(studio.first_machine(drawing, address))
+    fenced = running(studio.first_machine(drawing, moved))
+    fidelity.runs_match(new.code, code, form, Marks.new(), raw, fenced, steps, limit)
+  }
+}
+
+proof fn effect_has_no_hints(code: [u8], form: Form, at: Int) {
+  require is_effect(code, at)
+
+  claim cursor_at(code, form, at).hints == Hints.new()
+
+  unfold arrival_at(code, form, at)
+}
+
+// The rest of an instruction's bundle is safe, given any facts that imply its hints.
+proof fn rest_runs_safely(new: [u8], code: [u8], form: Form, at: Int, facts: Facts) {
+  require is_rewriting(new, code, form), verifier.is_fenced(new), is_start(code, at)
+  require cursor_at(code, form, at).hints.are_implied_by(facts)
+  decreases code.size - at
+
+  spec cursor = cursor_at(code, form, at)
+  claim is_safe_from(new, cursor.at, facts)
+
+  prove translation.is_translated_at(new, code, form, at)
+  if cursor.room() < bundle_size and instruction_at(code, at) is some(instruction) {
+    fidelity.addresses_have_moved(new, code, form, at, instruction)
+    if aim_of(form, instruction) is not none {
+      padding_is_safe(new, cursor.at, cursor.aligned().at, facts)
+    } else {
+      next = end_of(code, at)
+      moved = relocated(code, form, instruction)
+      later = facts_after_group(facts, plan.group_for(cursor, moved))
+      hints_stay_implied(cursor, moved, facts)
+      prove translation.is_translated_at(new, code, form, next)
+      if cursor.with_room(plan.group_for(cursor, moved)) == cursor {
+        rest_runs_safely(new, code, form, next, later)
+        padding_is_safe(new, arrival_at(code, form, next).at, cursor_at(code, form, next).at, later)
+      }
+
+      group_is_safe(new, cursor, moved, facts)
+    }
+  }
+}
+
+// At the start of a bundle there's nothing to show, since it's been verified.
+spec fn is_safe_from(new: [u8], at: Int, facts: Facts) -> Bool {
+  at % bundle_size == 0 or 0 <= at < new.size and runs_safely(rest_of_bundle(new, at), facts)
+}
+
+spec fn facts_after_mask(facts: Facts, group: plan.Group) -> Facts {
+  mask = group.mask else return facts
+  added = if mask.offset == 0 { facts } else { learned(facts, mask.add()) }
+  learned(learned(added, mask.clear()), mask.place())
+}
+
+spec fn facts_after_group(facts: Facts, group: plan.Group) -> Facts {
+  learned(facts_after_mask(facts, group), group.instruction)
+}
+
+proof fn hints_stay_implied(cursor: Cursor, instruction: Instruction, facts: Facts) {
+  require cursor.hints.are_implied_by(facts)
+  require if instruction.target() is some(target) { layout.is_entry(target) }
+
+  spec group = plan.group_for(cursor, instruction)
+  claim verifier.objection(facts_after_mask(facts, group), group.instruction) is none
+  claim cursor.after(instruction).hints.are_implied_by(facts_after_group(facts, group))
+
+  known = cursor.with_room(group).hints
+  if group.mask is some(mask) {
+    hints.verifier_keeps_up(known, facts, mask.add())
+    added = if mask.offset == 0 { known } else { known.followed(mask.add()) }
+    added_facts = if mask.offset == 0 { facts } else { learned(facts, mask.add()) }
+    hints.verifier_keeps_up(added, added_facts, mask.clear())
+    cleared = added.followed(mask.clear())
+    hints.verifier_keeps_up(cleared, learned(added_facts, mask.clear()), mask.place())
+    hints.verifier_keeps_up(
+      cleared.followed(mask.place()),
+      facts_after_mask(facts, group),
+      group.instruction,
+    )
+  } else {
+    hints.verifier_keeps_up(cursor.hints, facts, group.instruction)
+    hints.verifier_keeps_up(known, facts, group.instruction)
+  }
+}
+
+proof fn group_is_safe(new: [u8], cursor: Cursor, instruction: Instruction, facts: Facts) {
+  spec group = plan.group_for(cursor, instruction)
+
+  require new.size % bundle_size == 0, plan.is_packed(new, cursor, instruction)
+  require verifier.objection(facts_after_mask(facts, group), group.instruction) is none
+  require cursor.room() < group.size()
+    or is_safe_from(new, cursor.after(instruction).at, facts_after_group(facts, group))
+
+  claim is_safe_from(new, cursor.at, facts)
+
+  if cursor.room() < group.size() {
+    padding_is_safe(new, cursor.at, cursor.aligned().at, facts)
+  } else {
+    start = cursor.start_of(group)
+    step_is_safe(new, start + group.mask_size(), group.instruction, facts_after_mask(facts, group))
+    if group.mask is some(mask) {
+      rest = if mask.offset == 0 { start } else { start + 6 }
+      added = if mask.offset == 0 { facts } else { learned(facts, mask.add()) }
+      step_is_safe(new, rest + 6, mask.place(), learned(added, mask.clear()))
+      step_is_safe(new, rest, mask.clear(), added)
+      if mask.offset != 0 { step_is_safe(new, start, mask.add(), facts) }
+    }
+
+    padding_is_safe(new, cursor.at, start, facts)
+  }
+}
+
+proof fn padding_is_safe(new: [u8], from: Int, to: Int, facts: Facts) {
+  require new.size % bundle_size == 0, plan.has_padding(new, from, to), is_safe_from(new, to, facts)
+  require from % bundle_size + to - from <= bundle_size
+
+  claim is_safe_from(new, from, facts)
+
+  if from != to and instruction_at(new, from) is some(pad) { step_is_safe(new, from, pad, facts) }
+}
+
+proof fn step_is_safe(new: [u8], at: Int, instruction: Instruction, facts: Facts) {
+  require new.size % bundle_size == 0, instruction_at(new, at) == instruction
+  require at % bundle_size + instruction.size() <= bundle_size
+  require verifier.objection(facts, instruction) is none
+  require is_safe_from(new, at + instruction.size(), learned(facts, instruction))
+
+  claim is_safe_from(new, at, facts)
+
+  unfold instruction_at(new, at)
+  isa.decoding_is_local(new[at..], bundle_size - at % bundle_size)
+}
