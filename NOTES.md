@@ -1,7 +1,7 @@
 # Notes
 
 ## Open questions
-- `--start` can't begin every effect. The rewriter may leave out an effect's mask because of the effect before it in the bundle, as in `store8 [r2], r1`, `halt`, `store8 [r2+1], r1`. Starting there would break rule 2, and could break rule 1, so it's refused. `rewrite` has to save the same bytes as before. Should it stop sharing masks across a `halt`?
+None.
 
 ## Rules that must always hold
 1. An accepted plugin never stores outside its own region, so it can't overwrite the open drawing.
@@ -14,9 +14,11 @@
 8. A plugin that behaves throughout is never called stray, and its strict form gives the same result as the original.
 9. The verifier accepts every strict form, so it's as confined as any other plugin.
 10. A run with `--start` never begins at any instruction but the one that was named.
+11. Every effect of a newly rewritten plugin can be started, in both forms. If it behaves, it gives the original's result from there.
 
 ## Other rules
 - A plugin behaves if its stores stay in its data, and it jumps only to addresses that it got from `address` or a call. Rewriting moves code, so a plugin that computes with a code address, compares one with a number in the code space, leaves one on the canvas or writes one in a `set` is still confined, but may go elsewhere or give another result. The rewriter doesn't warn of it.
+- An effect is whatever follows a `halt`, a `trap` or a `jump` of either kind in the original. It's packed right after the one before, and no mask is shared or left out because of what came before it.
 - Loads aren't confined, since a plugin has to read the drawing.
 - The rewriter refuses code that has bytes that aren't instructions, names r15, has a target that's neither one of its instructions nor its end, or would outgrow the code space. So it refuses its own output if that has masks. It keeps a plugin's own `pad`s, so they count toward its size.
 - The verifier checks every byte, even one that can't be reached, apart from a `pad`'s filling. It wants whole bundles, and accepts an empty plugin. It reports only the first fault.

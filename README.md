@@ -35,7 +35,9 @@ It works with `--unchecked` and `--original`, and `--max-steps` counts from ther
 - between a mask and a store or jump that the run could go on to, unless it's `--unchecked`
 - in a strict form, partway through a check, or between a check and a store or jump that would be stray
 
-**The second can rule out an effect's own first instruction,** if the effect relies on a mask or a `set` in the one before it. Run its strict form, which has a mask for each store, or put `pad 31` before the effect and rewrite it.
+**Every effect can be started, in both forms.** An effect is whatever follows a `halt`, a `trap` or a `jump` of either kind in the original, and it begins with any mask or check of its own.
+
+An earlier `fence` could share a mask, or leave one out, because of the effect before. Only plugins that had such a mask are now rewritten to different bytes. Their old forms still run, though not from an effect that relied on it, and `--original` may refuse them until they're rewritten.
 
 ## The machine
 
@@ -69,7 +71,7 @@ Code is packed into aligned bundles of 32 bytes, and every jump lands on the sta
     store8 [r15], r2          ; was store8 [r1], r2
     store8 [r15+1], r3        ; was store8 [r1+1], r3, and shares the mask
 
-The rewriter leaves a mask out if, within the bundle, the plugin has set the register to a safe constant or masked it itself. A store also shares the last store's mask if it's nearby and has the same base register, even after a constant was added to that. The verifier (src/core/verifier.stet) uses none of the rewriter's code, and the compiler refuses an import from outside its folder. It tracks which bits of each register are known, and forgets them at each bundle's start. It checks a full 16 MiB plugin in about 30 ms.
+The rewriter leaves a mask out if, within the bundle, the plugin has set the register to a safe constant or masked it itself. A store also shares the last store's mask if it's nearby and has the same base register, even after a constant was added to that. Neither reaches past a `halt`, a `trap` or a `jump`. The verifier (src/core/verifier.stet) uses none of the rewriter's code, and the compiler refuses an import from outside its folder. It tracks which bits of each register are known, and forgets them at each bundle's start. It checks a full 16 MiB plugin in about 30 ms.
 
 ## Finding a fault
 
@@ -110,6 +112,11 @@ These hold of the rewriter, for both forms, and of runs from the first byte. The
 
 That last proof takes *behaves* from src/conduct.stet. The plugin stores only in its data, and jumps through a register only if that holds a code address from `address` or a call. It may copy such an address, save it as a word, load it back, and compare it with another or with a number outside the code space, such as 0. It does nothing else with one, and leaves none on the canvas. The proof says nothing of any other plugin's result, or of one that never stops.
 
+These hold of each effect, in both forms. The claims are in src/effects.stet.
+
+- It relies on no mask that a start there would skip, so the verifier allows that start.
+- If it's started, and it behaves and stops, it does so for the same reason as in the original, with the same canvas.
+
 These hold of strays, in runs from the first byte. The claims are in src/catching.stet and src/innocence.stet.
 
 - A plugin that behaves up to a stray store is stopped at that very store in its strict form, which `--original` finds. The address that's found is the true one. If the store's base is a code address, it's where that has moved to.
@@ -134,7 +141,8 @@ And these hold of the verifier and the commands. The proofs limit what a command
 - That each command follows its command line, as in `--strict` picking the strict form, and that `run` uses the plugin, the drawing and the `--max-steps` that it was given.
 - That the rewriter does leave out the masks that "The fence" lists.
 - That a whole run stops at its first stray jump. The check is proved to trap on just the targets that are stray, but a plugin that makes one up doesn't behave.
-- That a run with `--start` gives its effect's picture, and reports just the real strays. Also how ADDRESS is read, and that every start between a failing check and its store or jump is refused.
+- That `run`'s other rules for a start never refuse an effect.
+- That a run from any other `--start` gives the original's picture, and that a run with `--start` reports just the real strays. Also how ADDRESS is read, and that every start between a failing check and its store or jump is refused.
 - That examples/mirror.s and the generated plugins behave, in the proof's sense.
 - The assembler, the listing, the messages, the exit codes, and which fault the verifier reports.
 - That `run` prints what it found: the canvas, the stray and the original's instruction.
@@ -153,5 +161,6 @@ None of these files is built into the program. Each builds on those before it.
 | conduct.stet | Which plugins behave |
 | matching.stet | That an instruction which behaves can't tell that the code has moved |
 | fidelity.stet | That the plugin and its rewritten copy keep in step for a whole run |
+| effects.stet | That each effect skips no mask, and keeps its result |
 | catching.stet | That a strict form stops at the first stray store |
 | innocence.stet | That a plugin which behaves, its own trap and an ordinary form are never called stray |

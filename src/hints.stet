@@ -1,6 +1,7 @@
 // What the rewriter has worked out about the registers since the current bundle began, which lets
 // it leave masks out. The verifier forgets everything at a bundle's start, so this has to as well.
-// It's cruder than the verifier's own analysis, and mustn't ever know more.
+// It also forgets where an effect ends, since a run may start at the next. It's cruder than the
+// verifier's own analysis, and mustn't ever know more.
 import core/isa { Access, Instruction, Register }
 import core/layout
 import core/verifier { Facts, Known, is_pinned }
@@ -43,6 +44,7 @@ pub fn Hints.note_mask(edit self, access: Access) {
 
 // Updates the hints to those that hold after the instruction.
 pub fn Hints.follow(edit self, instruction: Instruction) {
+  if instruction is :halt | :trap | :jump(_) | :jump_via(_) { self = Hints.new() }
   (to, kind) = @result_of(instruction) else return
   @kinds[to] = kind
   if @origin is some(origin) and origin.base == to { @origin = origin.after(instruction) }
@@ -142,7 +144,9 @@ pub proof fn verifier_keeps_up(hints: Hints, facts: Facts, instruction: Instruct
   require hints.are_implied_by(facts)
 
   claim if hints.allow(instruction) { verifier.objection(facts, instruction) is none }
-  claim hints.followed(instruction).are_implied_by(verifier.learned(facts, instruction))
+  claim hints.followed(instruction).are_implied_by(verifier.learned(facts, instruction)) by {
+    cases instruction
+  }
 }
 
 // The scratch register really does hold the origin's address. That's so from a store whose mask

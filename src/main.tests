@@ -350,16 +350,30 @@ test "--start begins an effect that stores near where the one before it did" wit
   })
 }
 
-test "--start refuses an effect that shares an earlier one's mask, but not one between them"
-    with scenarios {
+// The rewriter used to share a mask across a `halt`, as this form does.
+const old_form = """
+  and r15, r2, 0x00ffffff
+  or r15, r15, 0x20000000
+  store8 [r15], r1
+  halt
+  move r3, r1
+  halt
+  store8 [r15+1], r1
+  halt
+  pad 7
+  """
+
+test "an old form runs, but not from an effect that shares an earlier one's mask" with scenarios {
   with_tool(() => {
     save_rewritten("store8 [r2], r1\nhalt\nmove r3, r1\nhalt\nstore8 [r2+1], r1\nhalt", "")
     expect run_on("ink", "--start 10000011") == CommandResult { stdout: "ink" }
-    expect_no_start("10000014")
+    expect run_on("ink", "--start 10000014") == CommandResult { stdout: "i\u{3}k" }
 
-    // README.md gives this way round it.
-    save_rewritten("store8 [r2], r1\nhalt\npad 31\nset r3, 33\nstore8 [r2+1], r3\nhalt", "")
-    expect run_on("ink", "--start 10000040") == CommandResult { stdout: "i!k" }
+    write_file("plugin", assembler.assemble(old_form))
+    expect run_on("ink") == CommandResult { stdout: "\u{3}nk" }
+    expect run_on("ink", "--start 10000011") == CommandResult { stdout: "ink" }
+    expect_no_start("10000014")
+    expect run_on("ink", "--original raw") == refusal("it wasn't rewritten from raw")
   })
 }
 
