@@ -324,6 +324,17 @@ test "--start only skips a mask with --unchecked" with scenarios {
   })
 }
 
+test "--start only skips the add before a mask with --unchecked" with scenarios {
+  (form, add, mask) = each(("", "10000000", "10000006"), ("--strict", "10000020", "10000026"))
+  with_tool(() => {
+    save_rewritten("store8 [r2+3], r1\nhalt", form)
+    expect_no_start(mask)
+    expect run_on("hello\n", "--start {add}") == CommandResult { stdout: "hel\u{6}o\n" }
+    expect run_on("hello\n", "--start {mask} --unchecked")
+      == CommandResult { stdout: "\u{6}ello\n" }
+  })
+}
+
 // The third follows a jump, and the fourth is faulty.
 const four_effects = """
   first: store8 [r2], r1
@@ -347,6 +358,7 @@ test "--start begins an effect that stores near where the one before it did" wit
     expect run_on("hello\n", "--start 10000011 --original raw")
       == CommandResult { stdout: "h!llo\n" }
     expect run_on("hello\n", "--start 1000003b") == CommandResult { stdout: "he\u{6}lo\n" }
+    expect_no_start("10000026")
   })
 }
 
