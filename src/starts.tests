@@ -91,3 +91,14 @@ test "every effect can be started, and gives the original's result" (seed: u32) 
     }
   }
 }
+
+test "wherever a form may start, it does what the original does from that instruction" (seed: u32) {
+  raw = assembler.assemble(random_plugins.effects(seed))
+  form = each(checks.Form.all)
+  code = rewriter.rewrite(raw, form).code
+  for address in some_addresses(code, seed) {
+    start = Int(address) - layout.code_start
+    at = rewriter.origin_of(raw, form, start) else break
+    expect_same_from(raw, at, code, start) catch studio.BadStart(_) { continue }
+  }
+}
