@@ -32,6 +32,7 @@ None.
 - With `--original`, a mask or a check belongs to the instruction that it protects, and added padding to the instruction after it. So the padding after the last instruction is past the end. `--max-steps` counts them all.
 - `--start` takes an instruction that `list` shows, which may be a `pad` but not a `bytes` line. Every other refusal comes before "it can't start at".
 - `--start` is refused if the run could reach a store or an indirect jump without the whole of its mask, or of whatever the verifier took for one, such as a `set`. What the starting registers hold doesn't count, and a branch may go either way. `--unchecked` lifts this.
+- In any plugin, `--start` is refused at an `and r15, r15, 0x00ffffff` that comes right after an `add` of a number into r15 in the same bundle. Bytes that only look like that `add`, such as a `pad`'s filling, don't count. `--unchecked` lifts this.
 - To keep rules 7 and 8, `--start` is refused in a check's bundle after its first instruction. It's also refused from there up to the store or jump that's checked, if that would be stray. `--unchecked` lifts neither.
 - `run` prints nothing unless the plugin halts with the drawing intact, and never writes the drawing's file. It has no limit on steps unless it's given one.
 - Assembly text is UTF-8, and its lines end with LF or CR LF. A CR alone doesn't end a line, or a comment.

@@ -33,6 +33,7 @@ It works with `--unchecked` and `--original`, and `--max-steps` counts from ther
 
 - inside an instruction, or outside the plugin
 - between a mask and a store or jump that the run could go on to, unless it's `--unchecked`
+- between a mask's `add` of a store's offset and its `and`, unless it's `--unchecked`
 - in a strict form, partway through a check, or between a check and a store or jump that would be stray
 
 **Every effect can be started, in both forms.** An effect is whatever follows a `halt`, a `trap` or a `jump` of either kind in the original, and it begins with any mask or check of its own.
@@ -64,7 +65,7 @@ A plugin starts with r0 pointing to the drawing, its size in r1, r2 pointing to 
 
 ## The fence
 
-Code is packed into aligned bundles of 32 bytes, and every jump lands on the start of one. A mask is an `and` and an `or`, in the same bundle as the instruction that it protects.
+Code is packed into aligned bundles of 32 bytes, and every jump lands on the start of one. A mask is an `and` and an `or`, after an `add` if a store has an offset, in the same bundle as the instruction that it protects.
 
     and r15, r1, 0x00ffffff
     or r15, r15, 0x20000000
@@ -98,7 +99,7 @@ These hold for any bytes that the verifier accepts, whoever made them, as src/ma
 
 - Every store that the plugin attempts is inside its region, and the open drawing is unchanged.
 - Every jump is to the start of a bundle in the plugin's code space.
-- No jump or start skips a mask that's needed: the plugin stays confined from there, whatever the registers hold. A start may still skip the `add` before a mask, and that store then goes to the wrong place in the data.
+- No jump or start skips a mask that's needed: the plugin stays confined from there, whatever the registers hold.
 - No instruction crosses a bundle boundary.
 
 These hold of the rewriter, for both forms, and of runs from the first byte. The claims are in src/rewriter.stet, src/translation.stet and src/fidelity.stet.
@@ -132,7 +133,8 @@ And these hold of the verifier and the commands. The proofs limit what a command
 - With `--original`, `run` only runs the ordinary or strict form of that file. The instruction that it finds for an address is the one whose code, check, mask or leading padding is there.
 - With `--start`, `run` only begins at that address, and only if reading the plugin from its first byte finds an instruction there. Without it, `run` begins at the first byte.
 - A run never starts partway through a check, or at the first instruction after a check that would have failed. With `--unchecked`, this is only tested. The claims are in src/starts.stet and src/studio.stet.
-- Only three things can rule out an accepted plugin's instruction as a start: a skipped mask, a check in its bundle, or a failing check in the bundle before.
+- Without `--unchecked`, a run never starts where it was found to skip a mask's `add`. Finding that is only tested.
+- Only four things can rule out an accepted plugin's instruction as a start: a skipped mask, a skipped `add`, a check in its bundle, or a failing check in the bundle before.
 - Decoding an instruction undoes encoding it.
 
 ## What's only tested

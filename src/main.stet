@@ -136,7 +136,7 @@ fn verify(plugin: cli.File) {
 // Prints the plugin's result. The open drawing is a copy in memory, and its file is never written.
 fn run(plugin: cli.File, drawing_file: cli.File, options: RunOptions) {
   claim before studio.run_unchecked(running, _, _, pc) {
-    options.unchecked or safety.is_fenced_from(running, pc)
+    options.unchecked or safety.is_fenced_from(running, pc) and not starts.skips_add(running, pc)
   }
 
   // It begins at the instruction that was named, or at the first byte if none was.

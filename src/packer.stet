@@ -11,7 +11,7 @@ import ./hints { Hints, scratch }
 import ./original
 import ./plan { Cursor }
 
-const arithmetic_size = 6
+pub const arithmetic_size = 6
 const mask_size = 2 * arithmetic_size
 
 pub data MaskCounts { added: Size = 0, omitted: Size = 0 }

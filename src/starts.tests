@@ -1,3 +1,4 @@
+import core/verifier
 import ./assembler
 import ./random_plugins
 import ./rewriter
@@ -100,5 +101,45 @@ test "wherever a form may start, it does what the original does from that instru
     start = Int(address) - layout.code_start
     at = rewriter.origin_of(raw, form, start) else break
     expect_same_from(raw, at, code, start) catch studio.BadStart(_) { continue }
+  }
+}
+
+// Whether a run may start between these two parts of a plugin that was fenced by hand.
+fn may_start_between(skipped: Str, rest: Str) -> Bool {
+  var code = assembler.assemble("{skipped}\n{rest}")
+  code.grow_to(code.size.round_up(bundle_size), 0)
+  verifier.verify(code)
+  address = u32(layout.code_start + assembler.assemble(skipped).size)
+  _ = studio.run(code, [], 0, address) catch studio.BadStart(_) { return false }
+  true
+}
+
+const clear = "and r15, r15, 0x00ffffff"
+
+test "no plugin starts at a mask's and that's right after an add of a number into r15" {
+  add = each("add r15, r2, 3", "add r15, r15, -1", "add r15, r0, 0")
+  earlier = each("", "pad 20", "pad 31\nhalt")
+  expect not may_start_between("{earlier}\n{add}", clear)
+  expect may_start_between(earlier, "{add}\n{clear}")
+}
+
+test "a plugin may start after what's only like a mask's add, or at what's only like its and" {
+  unlike_add = each(
+    "",
+    "add r14, r2, 3",
+    "add r15, r2, r3",
+    "sub r15, r2, 3",
+    "add r15, r2, 3\npad 1",
+    "pad 26\nadd r15, r2, 3",      // It's in the bundle before.
+    "bytes 0x87\nadd r15, r2, 3",  // It's a pad's filling.
+  )
+
+  expect may_start_between(unlike_add, clear)
+  for unlike_and in [
+    "and r15, r2, 0x00ffffff",
+    "and r14, r15, 0x00ffffff",
+    "and r15, r15, 0x00ffffe0",
+  ] {
+    expect may_start_between("add r15, r2, 3", unlike_and)
   }
 }

@@ -29,7 +29,8 @@ pub fn run(code: [u8], drawing: Drawing, max_steps: Int, start: u32? = none) -> 
   claim if start is some(address) {
     succeeds
       == (is_fenced_from(code, address)
-        and starts.can_start(code, address, first_registers(drawing)))
+        and starts.can_start(code, address, first_registers(drawing))
+        and not starts.skips_add(code, address))
   }
 
   claim if succeeds { did_no_harm(result, drawing) }
@@ -42,6 +43,8 @@ pub fn run(code: [u8], drawing: Drawing, max_steps: Int, start: u32? = none) -> 
   if start is not none and not verifier.allows_start(code, Int(pc) - layout.code_start) {
     fail BadStart { address: pc }
   }
+
+  if starts.skips_add(code, pc) { fail BadStart { address: pc } }
 
   run_unchecked(code, drawing, max_steps, pc)
 }
