@@ -19,6 +19,17 @@ test "assemble writes a plugin, or says which line is wrong" with scenarios {
   })
 }
 
+test "assemble reads the lines after a comment that ends in CR alone" with scenarios {
+  with_tool(() => {
+    write_file(
+      "cr.s",
+      "; Two bangs.\rset r3, 33 ; a bang\rstore8 [r2+1], r3\r\nstore8 [r2+3], r3 ; another\nhalt\r",
+    )
+    expect run_command("assemble cr.s -o plugin") == CommandResult {}
+    expect run_on("hello\n", "--unchecked") == CommandResult { stdout: "h!l!o\n" }
+  })
+}
+
 test "list prints a plugin" with scenarios {
   with_tool(() => {
     write_file("plugin", [0x01])
