@@ -60,3 +60,41 @@ test "any text is assembled or refused, without a panic" (mnemonic: u8, operands
   mnemonics = ["", "add", "beq", "set", "load8", "store32", "jump", "pad", "bytes"]
   _ = problem_in("{mnemonics[mnemonic % 9]} {operands}")
 }
+
+table Sample | text: Str {
+  empty      | ""
+  comment    | "; a comment"
+  commented  | "set r1, 1 ; a comment"
+  plain      | "halt"
+  label      | "here:"
+  jump       | " jump here "
+  wrong      | "fly"
+}
+
+table Ending | text: Str {
+  lf         | "\n"
+  cr         | "\r"
+  cr_lf      | "\r\n"
+}
+
+type Assembled = plugin(List<u8>) | refused(Mistake)
+
+fn outcome_of(source: Str) -> Assembled {
+  :plugin(assemble(source) catch mistake { return :refused(mistake) })
+}
+
+test "a source gives the same plugin, or the same mistake, whichever way its lines end" (
+  lines: List<(Sample, Ending)>,
+  last: Sample,
+) {
+  var mixed = copy each("", "\u{feff}"), plain = ""
+  for (line, ending) in lines {
+    mixed.add(line.text)
+
+    // An LF straight after a CR would be part of that ending, and not one of its own.
+    mixed.add(if ending is :lf and mixed.ends_with("\r") { "\r\n" } else { ending.text })
+    plain.add("{line.text}\n")
+  }
+
+  expect outcome_of(mixed + last.text) == outcome_of(plain + last.text)
+}
