@@ -15,6 +15,7 @@ None.
 9. The verifier accepts every strict form, so it's as confined as any other plugin.
 10. A run with `--start` never begins at any instruction but the one that was named.
 11. Every effect of a newly rewritten plugin can be started, in both forms. If it behaves, it gives the original's result from there.
+12. A source gives the same plugin whichever way its lines end.
 
 ## Other rules
 - A plugin behaves if its stores stay in its data, and it jumps only to addresses that it got from `address` or a call. Rewriting moves code, so a plugin that computes with a code address, compares one with a number in the code space, leaves one on the canvas or writes one in a `set` is still confined, but may go elsewhere or give another result. The rewriter doesn't warn of it.
@@ -35,5 +36,5 @@ None.
 - In any plugin, `--start` is refused at an `and r15, r15, 0x00ffffff` that comes right after an `add` of a number into r15 in the same bundle. Bytes that only look like that `add`, such as a `pad`'s filling, don't count. `--unchecked` lifts this.
 - To keep rules 7 and 8, `--start` is refused in a check's bundle after its first instruction. It's also refused from there up to the store or jump that's checked, if that would be stray. `--unchecked` lifts neither.
 - `run` prints nothing unless the plugin halts with the drawing intact, and never writes the drawing's file. It has no limit on steps unless it's given one.
-- Assembly text is UTF-8, and its lines end with LF or CR LF. A CR alone doesn't end a line, or a comment.
+- Assembly text is UTF-8, and a line, and so a comment, ends with LF, CR LF or a CR alone. They may be mixed, and each counts as one in a mistake's line number.
 - `--out` may not name the command's input, or a named pipe. It may be /dev/stdout, so `rewrite` prints its summary to standard error.

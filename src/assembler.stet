@@ -39,10 +39,14 @@ pub fn assemble(source: Str) -> List<u8> {
 }
 
 fn assemble_pass(source: Str, edit labels: Labels) -> List<u8> {
-  var code = List<u8>()
-  for index, text in source.lines() {
-    add_line(edit code, edit labels, split_line(text)) catch problem {
-      fail Mistake { line_number: index + 1, problem }
+  var code = List<u8>(), line_number = 0
+  for part in source.lines() {
+    // `lines` only splits at LF and CR LF, but a CR alone ends a line too.
+    for text in part.split('\r') {
+      line_number += 1
+      add_line(edit code, edit labels, split_line(text)) catch problem {
+        fail Mistake { line_number, problem }
+      }
     }
   }
 

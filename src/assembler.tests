@@ -54,6 +54,7 @@ test "each mistake is named" {
 
 test "a mistake has its line's number" {
   expect assemble("halt\n\njump nowhere") fails Mistake { line_number: 3, .. }
+  expect assemble("halt\r\r\n\n\r\rfly") fails Mistake { line_number: 6, .. }
 }
 
 test "any text is assembled or refused, without a panic" (mnemonic: u8, operands: Text) {
