@@ -400,6 +400,22 @@ test "an old form runs, but not from an effect that shares an earlier one's mask
   })
 }
 
+test "--original names no instruction for a stop outside the code space" with scenarios {
+  (source, start, stop) = each(
+    ("set r3, 33\njump r4", "10000012", "00000000"),
+    (four_effects, "1000006d", "00000000"),
+    ("address r0, end\njump r0\nend:", "10000006", "40000000"),
+  )
+
+  (limit, cause) =
+    each(("", "this is outside its code space"), ("--max-steps 1", "it used up its 1 step"))
+  with_tool(() => {
+    save_rewritten(source, "")
+    expect run_on("hello\n", "--unchecked --start {start} --original raw {limit}")
+      == refusal("stopped at {stop}: {cause}\noutside the original")
+  })
+}
+
 test "--start begins a strict form at any effect, but never partway through a check"
     with scenarios {
   options = each("", "--unchecked")
