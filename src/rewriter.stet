@@ -23,6 +23,9 @@ pub data Refusal { offset: Size, reason: Reason }
 
 pub data Rewritten { code: List<u8>, masks: MaskCounts }
 
+// An offset that's inside the code space.
+pub type CodeOffset = Int where 0 <= it < layout.code_space
+
 // What's at an offset in the original code. A landing is an instruction that some other names.
 type Place = inside | instruction | landing
 
@@ -67,8 +70,8 @@ pub fn form_of(plugin: [u8], code: [u8]) -> Form? {
 
 // Returns the offset of the instruction that a byte of the code's form belongs to, or none if it's
 // past the last. An instruction owns its check and its mask, and the padding before them.
-pub fn origin_of(code: [u8], form: Form, offset: Int) -> Size? fails Refusal {
-  claim if succeeds and offset >= 0 {
+pub fn origin_of(code: [u8], form: Form, offset: CodeOffset) -> Size? fails Refusal {
+  claim if succeeds {
     match result {
       some(at) => translation.owns(code, form, at, offset)
       none => offset >= arrival_at(code, form, code.size).at
@@ -86,7 +89,7 @@ pub fn origin_of(code: [u8], form: Form, offset: Int) -> Size? fails Refusal {
   var packed = Packer.new(), at = 0
   while at < code.size {
     invariant is_start(code, at) and packed.cursor() == arrival_at(code, form, at)
-    invariant offset < 0 or packed.code.size <= offset
+    invariant packed.code.size <= offset
 
     if places[at] is :landing { packed.finish_bundle() }
     prove packed.cursor() == cursor_at(code, form, at)
