@@ -210,7 +210,8 @@ fn trouble(code: [u8], outcome: studio.Outcome, drawing: [u8]) -> Text? {
 
 // Says which of the original's instructions an address in its rewritten form belongs to.
 fn place_in(original: Original, address: u32) -> Text {
-  offset = Int(address) - layout.code_start
+  offset =
+    rewriter.CodeOffset.of(Int(address) - layout.code_start) else return "outside the original"
   origin = rewriter.origin_of(original.code, original.form, offset) catch _ {
     panic("form_of has rewritten this code")
   }
