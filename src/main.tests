@@ -424,6 +424,15 @@ test "the code space's last byte is past the end of the original, and the next i
   expect place_in(original, each(0x1100_0000, 0xffff_ffff)) == "outside the original"
 }
 
+test "--original adds no line to an overwritten drawing, however the run ended" with scenarios {
+  end = each("halt", "trap", "", "load8 r3, [r1]", "jump r4", "again: jump again")
+  with_tool(() => {
+    save_rewritten("set r0, 0x20000000\nset r4, 0x10000000\nstore8 [r0], r1\n{end}", "")
+    expect run_on("hello\n", "--unchecked --start 1000000c --original raw --max-steps 9")
+      == refusal("it overwrote 1 byte of the open drawing")
+  })
+}
+
 test "--start begins a strict form at any effect, but never partway through a check"
     with scenarios {
   options = each("", "--unchecked")
