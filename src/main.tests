@@ -1,5 +1,6 @@
 // These tests run the real main on a simulated machine.
 import server/scenarios { CommandResult, read_file, read_file_bytes, run_command, write_file }
+import ./random_plugins
 
 fn with_tool(scene: fn()) { scenarios.run(main, autostart: false, scene) }
 
@@ -430,6 +431,30 @@ test "--original adds no line to an overwritten drawing, however the run ended" 
     save_rewritten("set r0, 0x20000000\nset r4, 0x10000000\nstore8 [r0], r1\n{end}", "")
     expect run_on("hello\n", "--unchecked --start 1000000c --original raw --max-steps 9")
       == refusal("it overwrote 1 byte of the open drawing")
+  })
+}
+
+test "--original adds the place where the message says that the run stopped, and nothing else" (
+  seed: u32,
+) with scenarios {
+  // A start that skips this `set` leaves the stores aimed at the drawing.
+  source = "set r0, 0x20000000\n{random_plugins.effects(seed).replace("r2", "r0")}"
+  original = Original { code: assembler.assemble(source), form: :ordinary }
+  code = rewriter.rewrite(original.code).code
+  with_tool(() => {
+    save_rewritten(source, "")
+    var at = 0
+    while at < layout.bundle_size and isa.decode(code[at..]) is some(instruction) {
+      options = "--unchecked --start {address_text(at)} --max-steps {seed % 16}"
+      var expected = run_on("a longer drawing", options)
+      if expected.stderr.strip_prefix("fence: plugin: stopped at ") is some(rest) {
+        address = Address.read(rest[..8]) else panic("the message has an address")
+        expected.stderr.add("{place_in(original, address.value)}\n")
+      }
+
+      expect run_on("a longer drawing", "{options} --original raw") == expected
+      at += instruction.size()
+    }
   })
 }
 
