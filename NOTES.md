@@ -16,6 +16,7 @@ None.
 10. A run with `--start` never begins at any instruction but the one that was named.
 11. Every effect of a newly rewritten plugin can be started, in both forms. If it behaves, it gives the original's result from there.
 12. A source gives the same plugin whichever way its lines end.
+13. `--original` only ever names the instruction that was under way or due next where the message says that the run stopped.
 
 ## Other rules
 - A plugin behaves if its stores stay in its data, and it jumps only to addresses that it got from `address` or a call. Rewriting moves code, so a plugin that computes with a code address, compares one with a number in the code space, leaves one on the canvas or writes one in a `set` is still confined, but may go elsewhere or give another result. The rewriter doesn't warn of it.

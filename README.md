@@ -83,7 +83,7 @@ The *ordinary form* of a plugin bends a stray store or jump, and says nothing. `
 
 A store is stray if any of its bytes is outside the plugin's data. A jump or call through a register is stray if its target isn't the start of a bundle in the code space. **A wrong jump that happens to hit such a start goes unnoticed.** It may even land between a check and its store, which is then only masked. Loads aren't checked.
 
-The second line comes from `--original FILE`, where FILE is the plugin before rewriting. Nothing runs unless the plugin is FILE's ordinary or strict form. For any stop but a halt, the line names the instruction that was under way or due next, or is `past the end of the original`. At an address outside the code space, it's `outside the original`.
+The second line comes from `--original FILE`, where FILE is the plugin before rewriting. Nothing runs unless the plugin is FILE's ordinary or strict form. Where the message says `stopped at`, the line names the instruction that was under way or due next there, or is `past the end of the original`. At an address outside the code space, it's `outside the original`. The message that the drawing was overwritten has no second line.
 
 Each store and indirect jump gets a bundle that checks it (src/checks.stet), and then its mask. The check ends in a `trap` and a note of what it tested, and `run` knows it by those bytes. The machine and the verifier know nothing of checks.
 

@@ -175,16 +175,15 @@ fn run(plugin: cli.File, drawing_file: cli.File, options: RunOptions) {
     }
   }
 
-  if trouble(code, outcome, drawing) is some(message) {
-    place = if original is some(it) { "\n{place_in(it, outcome.machine.pc)}" } else { "" }
-    fail Refused { message: "{plugin.text()}: {message}{place}" }
+  if trouble(code, original, outcome, drawing) is some(message) {
+    fail Refused { message: "{plugin.text()}: {message}" }
   }
 
   io.with_stdout(add => add(outcome.canvas()))
 }
 
 // Says what went wrong in a run, or returns none if the plugin halted and did no harm.
-fn trouble(code: [u8], outcome: studio.Outcome, drawing: [u8]) -> Text? {
+fn trouble(code: [u8], original: Original?, outcome: studio.Outcome, drawing: [u8]) -> Text? {
   var overwritten = 0
   for at, byte in outcome.machine.memory.drawing { overwritten += Int(byte != drawing[at]) }
   if overwritten > 0 {
@@ -205,7 +204,9 @@ fn trouble(code: [u8], outcome: studio.Outcome, drawing: [u8]) -> Text? {
     none => "it used up its {outcome.steps.with_noun("step", "steps")}"
   }
 
-  "stopped at {outcome.machine.pc.hex(8)}: {cause}"
+  pc = outcome.machine.pc
+  place = if original is some(it) { "\n{place_in(it, pc)}" } else { "" }
+  "stopped at {pc.hex(8)}: {cause}{place}"
 }
 
 // Says which of the original's instructions an address in its rewritten form belongs to.

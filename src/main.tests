@@ -427,10 +427,15 @@ test "the code space's last byte is past the end of the original, and the next i
 
 test "--original adds no line to an overwritten drawing, however the run ended" with scenarios {
   end = each("halt", "trap", "", "load8 r3, [r1]", "jump r4", "again: jump again")
+  overwrote = refusal("it overwrote 1 byte of the open drawing")
   with_tool(() => {
+    save_rewritten("set r0, 0x20000000\nstore8 [r0], r1\nhalt", "")
+    expect run_on("hello\n", "--unchecked --start 10000006 --original raw") == overwrote
+
+    // With its `set` skipped, `jump r4` leaves the code space.
     save_rewritten("set r0, 0x20000000\nset r4, 0x10000000\nstore8 [r0], r1\n{end}", "")
     expect run_on("hello\n", "--unchecked --start 1000000c --original raw --max-steps 9")
-      == refusal("it overwrote 1 byte of the open drawing")
+      == overwrote
   })
 }
 
