@@ -73,8 +73,6 @@ proof fn effect_has_no_hints(code: [u8], form: Form, at: Int) {
   require is_effect(code, at)
 
   claim cursor_at(code, form, at).hints == Hints.new()
-
-  unfold arrival_at(code, form, at)
 }
 
 // The rest of an instruction's bundle is safe, given any facts that imply its hints.
@@ -96,10 +94,8 @@ proof fn rest_runs_safely(new: [u8], code: [u8], form: Form, at: Int, facts: Fac
       moved = relocated(code, form, instruction)
       later = facts_after_group(facts, plan.group_for(cursor, moved))
       hints_stay_implied(cursor, moved, facts)
-      prove translation.is_translated_at(new, code, form, next)
       if cursor.with_room(plan.group_for(cursor, moved)) == cursor {
         rest_runs_safely(new, code, form, next, later)
-        padding_is_safe(new, arrival_at(code, form, next).at, cursor_at(code, form, next).at, later)
       }
 
       group_is_safe(new, cursor, moved, facts)
@@ -122,6 +118,7 @@ spec fn facts_after_group(facts: Facts, group: plan.Group) -> Facts {
   learned(facts_after_mask(facts, group), group.instruction)
 }
 
+// The verifier allows what the mask protects, and then still knows as much as the hints do.
 proof fn hints_stay_implied(cursor: Cursor, instruction: Instruction, facts: Facts) {
   require cursor.hints.are_implied_by(facts)
   require if instruction.target() is some(target) { layout.is_entry(target) }
@@ -149,6 +146,7 @@ proof fn hints_stay_implied(cursor: Cursor, instruction: Instruction, facts: Fac
   }
 }
 
+// What stands for an instruction is safe, if what comes after it in the bundle is.
 proof fn group_is_safe(new: [u8], cursor: Cursor, instruction: Instruction, facts: Facts) {
   spec group = plan.group_for(cursor, instruction)
 
@@ -159,9 +157,8 @@ proof fn group_is_safe(new: [u8], cursor: Cursor, instruction: Instruction, fact
 
   claim is_safe_from(new, cursor.at, facts)
 
-  if cursor.room() < group.size() {
-    padding_is_safe(new, cursor.at, cursor.aligned().at, facts)
-  } else {
+  // A group that doesn't fit leaves only padding in this bundle.
+  if group.size() <= cursor.room() {
     start = cursor.start_of(group)
     step_is_safe(new, start + group.mask_size(), group.instruction, facts_after_mask(facts, group))
     if group.mask is some(mask) {
@@ -181,8 +178,6 @@ proof fn padding_is_safe(new: [u8], from: Int, to: Int, facts: Facts) {
   require from % bundle_size + to - from <= bundle_size
 
   claim is_safe_from(new, from, facts)
-
-  if from != to and instruction_at(new, from) is some(pad) { step_is_safe(new, from, pad, facts) }
 }
 
 proof fn step_is_safe(new: [u8], at: Int, instruction: Instruction, facts: Facts) {
@@ -193,6 +188,5 @@ proof fn step_is_safe(new: [u8], at: Int, instruction: Instruction, facts: Facts
 
   claim is_safe_from(new, at, facts)
 
-  unfold instruction_at(new, at)
   isa.decoding_is_local(new[at..], bundle_size - at % bundle_size)
 }

@@ -145,7 +145,7 @@ pub proof fn verifier_keeps_up(hints: Hints, facts: Facts, instruction: Instruct
 
   claim if hints.allow(instruction) { verifier.objection(facts, instruction) is none }
   claim hints.followed(instruction).are_implied_by(verifier.learned(facts, instruction)) by {
-    cases instruction
+    cases instruction  // Without this, the proof takes a long search.
   }
 }
 
