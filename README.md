@@ -36,7 +36,7 @@ It works with `--unchecked` and `--original`, and `--max-steps` counts from ther
 - between a mask's `add` of a store's offset and its `and`, unless it's `--unchecked`
 - in a strict form, partway through a check, or between a check and a store or jump that would be stray
 
-**Every effect can be started, in both forms.** An effect is whatever follows a `halt`, a `trap` or a `jump` of either kind in the original, and it begins with any mask or check of its own.
+**Every effect of a newly rewritten plugin can be started, in both forms.** An effect is whatever follows a `halt`, a `trap` or a `jump` of either kind in the original, and it begins with any mask or check of its own.
 
 An earlier `fence` could share a mask, or leave one out, because of the effect before. Only plugins that had such a mask are now rewritten to different bytes. Their old forms still run, though not from an effect that relied on it, and `--original` may refuse them until they're rewritten.
 
@@ -83,7 +83,7 @@ The *ordinary form* of a plugin bends a stray store or jump, and says nothing. `
 
 A store is stray if any of its bytes is outside the plugin's data. A jump or call through a register is stray if its target isn't the start of a bundle in the code space. **A wrong jump that happens to hit such a start goes unnoticed.** It may even land between a check and its store, which is then only masked. Loads aren't checked.
 
-The second line comes from `--original FILE`, where FILE is the plugin before rewriting. Nothing runs unless the plugin is FILE's ordinary or strict form. Where the message says `stopped at`, the line names the instruction that was under way or due next there, or is `past the end of the original`. At an address outside the code space, it's `outside the original`. The message that the drawing was overwritten has no second line.
+The second line comes from `--original FILE`, where FILE is the plugin before rewriting. Nothing runs unless the plugin is FILE's ordinary or strict form. Where the message says `stopped at`, the line names the instruction that was under way or due next at that address, or is `past the end of the original`. At an address outside the code space, it's `outside the original`. The message that the drawing was overwritten has no second line.
 
 Each store and indirect jump gets a bundle that checks it (src/checks.stet), and then its mask. The check ends in a `trap` and a note of what it tested, and `run` knows it by those bytes. The machine and the verifier know nothing of checks.
 
@@ -144,10 +144,10 @@ And these hold of the verifier and the commands. The proofs limit what a command
 - That the rewriter does leave out the masks that "The fence" lists.
 - That a whole run stops at its first stray jump. The check is proved to trap on just the targets that are stray, but a plugin that makes one up doesn't behave.
 - That `run`'s other rules for a start never refuse an effect.
-- That a run from any other `--start` gives the original's picture, and that a run with `--start` reports just the real strays. Also how ADDRESS is read, and that every start between a failing check and its store or jump is refused.
+- That a run from any other start that's allowed without `--unchecked` gives the original's picture, and that a run with `--start` reports just the real strays. Also how ADDRESS is read, and that every start between a failing check and its store or jump is refused.
 - That examples/mirror.s and the generated plugins behave, in the proof's sense.
 - The assembler, the listing, the messages, the exit codes, and which fault the verifier reports.
-- That `run` prints what it found: the canvas, the stray and the original's instruction.
+- That `run` prints what it found: the canvas, the stray and the original's instruction, and that `--original` only adds its line after `stopped at`.
 
 ## How the proofs about rewritten code are laid out
 
