@@ -8,15 +8,13 @@ None.
 2. An accepted plugin never jumps out of its own code, or between a mask and the instruction that it protects. Nor does it start where it could reach that instruction without the mask.
 3. No instruction of an accepted plugin crosses a bundle boundary.
 4. The verifier decides from the plugin's bytes alone, in one pass, and trusts nothing of the rewriter's.
-5. The verifier accepts everything that the rewriter produces.
-6. A plugin that behaved itself gives the same result after it's rewritten.
-7. A plugin that behaves up to a stray store is stopped at that very store in its strict form, with the true address.
-8. A plugin that behaves throughout is never called stray, and its strict form gives the same result as the original.
-9. The verifier accepts every strict form, so it's as confined as any other plugin.
-10. A run with `--start` never begins at any instruction but the one that was named.
-11. Every effect of a newly rewritten plugin can be started, in both forms. If it behaves, it gives the original's result from there.
-12. A source gives the same plugin whichever way its lines end.
-13. `--original` only ever names the instruction that was under way or due next where the message says that the run stopped.
+5. The verifier accepts everything that the rewriter produces, in both forms.
+6. A plugin that behaves gives the original's result in both forms, and so does an effect that behaves when it's started.
+7. A plugin that behaves up to a stray store is stopped at that very store in its strict form, with the true address. One that behaves throughout is never called stray.
+8. A run with `--start` never begins at any instruction but the one that was named.
+9. Every effect of a newly rewritten plugin can be started, in both forms.
+10. A source gives the same plugin whichever way its lines end.
+11. `--original` only ever names the instruction that was under way or due next where the message says that the run stopped.
 
 ## Other rules
 - A plugin behaves if its stores stay in its data, and it jumps only to addresses that it got from `address` or a call. Rewriting moves code, so a plugin that computes with a code address, compares one with a number in the code space, leaves one on the canvas or writes one in a `set` is still confined, but may go elsewhere or give another result. The rewriter doesn't warn of it.
@@ -32,10 +30,7 @@ None.
 - `rewrite --strict` refuses what `rewrite` does, and a plugin whose strict form would outgrow the code space. There has to be room for 100,000 instructions.
 - `run --original FILE` runs nothing unless the plugin is FILE's ordinary or strict form, byte for byte. That's checked before verifying, and with `--unchecked` too. A FILE that can't be rewritten has no such form, and nor has one that's too large for the machine.
 - With `--original`, a mask or a check belongs to the instruction that it protects, and added padding to the instruction after it. So the padding after the last instruction is past the end. `--max-steps` counts them all.
-- `--start` takes an instruction that `list` shows, which may be a `pad` but not a `bytes` line. Every other refusal comes before "it can't start at".
-- `--start` is refused if the run could reach a store or an indirect jump without the whole of its mask, or of whatever the verifier took for one, such as a `set`. What the starting registers hold doesn't count, and a branch may go either way. `--unchecked` lifts this.
-- In any plugin, `--start` is refused at an `and r15, r15, 0x00ffffff` that comes right after an `add` of a number into r15 in the same bundle. Bytes that only look like that `add`, such as a `pad`'s filling, don't count. `--unchecked` lifts this.
-- To keep rules 7 and 8, `--start` is refused in a check's bundle after its first instruction. It's also refused from there up to the store or jump that's checked, if that would be stray. `--unchecked` lifts neither.
+- The refusals of `--start` that README.md lists come after all of `run`'s others. In them, an instruction is one that `list` shows, which may be a `pad`, but not its filling or a `bytes` line. A mask is whatever the verifier took for one, such as a `set`, and none of it may be skipped, whatever the starting registers hold and whichever way a branch would go. In any plugin, a mask's `add` is an `add` of a number into r15 that comes right before `and r15, r15, 0x00ffffff` in the same bundle. A check is its whole bundle.
 - `run` prints nothing unless the plugin halts with the drawing intact, and never writes the drawing's file. It has no limit on steps unless it's given one.
 - Assembly text is UTF-8, and a line, and so a comment, ends with LF, CR LF or a CR alone. They may be mixed, and each counts as one in a mistake's line number.
 - `--out` may not name the command's input, or a named pipe. It may be /dev/stdout, so `rewrite` prints its summary to standard error.
