@@ -31,6 +31,14 @@ test "assemble reads the lines after a comment that ends in CR alone" with scena
   })
 }
 
+test "a mistake's line number counts each kind of line ending once" with scenarios {
+  with_tool(() => {
+    write_file("bad.s", "; Mixed endings.\rhalt\r\n\njump nowhere\r")
+    expect run_command("assemble bad.s -o bad")
+      == CommandResult { exit_code: 1, stderr: "fence: bad.s: line 4: there's no such label\n" }
+  })
+}
+
 test "list prints a plugin" with scenarios {
   with_tool(() => {
     write_file("plugin", [0x01])
@@ -87,6 +95,45 @@ test "run prints an accepted plugin's result, and runs no other unless it's told
       == refusal("rejected at 10000000: this store isn't masked into the plugin's data")
     expect run_source(faulty, "--unchecked") == refusal("it overwrote 1 byte of the open drawing")
     expect read_file("drawing") == "ink"
+  })
+}
+
+test "a plugin that paints on the drawing paints on its canvas once it's rewritten" with scenarios {
+  source = """
+    ; It paints on the open drawing, and fills one bundle.
+    set r3, 33
+    store8 [r0+1], r3
+    halt
+    pad 21
+
+    """
+
+  listed = """
+    set r3, 33                          ; 10000000
+    add r15, r0, 1                      ; 10000006
+    and r15, r15, 0x00ffffff            ; 1000000c
+    or r15, r15, 0x20000000             ; 10000012
+    store8 [r15], r3                    ; 10000018
+    halt                                ; 1000001c
+    pad 3                               ; 1000001d
+
+    pad 21                              ; 10000020
+    pad 11                              ; 10000035
+
+    """
+
+  with_tool(() => {
+    write_file("p.s", source)
+    expect run_command("assemble p.s -o plugin") == CommandResult {}
+    expect run_on("hello\n", "--unchecked") == refusal("it overwrote 1 byte of the open drawing")
+    expect run_command("verify plugin")
+      == refusal("rejected at 10000006: this store isn't masked into the plugin's data")
+
+    expect run_command("rewrite plugin -o rewritten")
+      == CommandResult { stderr: "32 bytes became 2 bundles, with 1 mask added and 0 omitted\n" }
+    expect run_command("list rewritten") == CommandResult { stdout: listed }
+    expect run_command("verify rewritten") == CommandResult { stdout: "accepted: 2 bundles\n" }
+    expect run_command("run rewritten drawing") == CommandResult { stdout: "h!llo\n" }
   })
 }
 
