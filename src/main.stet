@@ -160,13 +160,7 @@ fn run(plugin: cli.File, drawing_file: cli.File, options: RunOptions) {
   drawing = read_at_most(drawing_file, studio.max_drawing_size)
   max_steps: Int = options.max_steps else Int.max_value()
   start = options.start?.value
-  outcome = {
-    if options.unchecked {
-      studio.run_unchecked(code, drawing, max_steps, studio.first_pc(code, drawing, start))
-    } else {
-      studio.run(code, drawing, max_steps, start)
-    }
-  } catch failure {
+  outcome = studio.run(code, drawing, max_steps, start, options.unchecked) catch failure {
     match failure {
       verifier.Rejection(rejection) => fail rejected(plugin, rejection)
       studio.BadStart(bad) => fail Refused {

@@ -21,42 +21,38 @@ pub data Outcome { stop: Stop?, steps: Int, machine: Machine }
 // The plugin can't start at the address that was named.
 pub data BadStart { address: u32 }
 
-// Runs the plugin if the verifier accepts it, and allows any start that's named.
-pub fn run(code: [u8], drawing: Drawing, max_steps: Int, start: u32? = none) -> Outcome
-    fails verifier.Rejection | BadStart {
-  claim (fails verifier.Rejection) == not verifier.is_fenced(code)
-  claim if start is none { succeeds == verifier.is_fenced(code) }
+// Runs the plugin if the verifier accepts it or the run is unchecked, and if any start that's named
+// is allowed. If none is named, there needn't be an instruction at the first byte.
+pub fn run(
+  code: [u8],
+  drawing: Drawing,
+  max_steps: Int,
+  start: u32? = none,
+  is_unchecked: Bool = false,
+) -> Outcome fails verifier.Rejection | BadStart {
+  spec may_run = is_unchecked or verifier.is_fenced(code)
+  claim (fails verifier.Rejection) == not may_run
+  claim if start is none { succeeds == may_run }
   claim if start is some(address) {
     succeeds
-      == (is_fenced_from(code, address)
-        and starts.can_start(code, address, first_registers(drawing))
-        and not starts.skips_add(code, address))
+      == (may_run and starts.can_start(code, address, first_registers(drawing), is_unchecked))
   }
 
-  claim if succeeds { did_no_harm(result, drawing) }
+  claim if succeeds and not is_unchecked { did_no_harm(result, drawing) }
   claim if succeeds {
     result.state() == run_from(code, drawing, start else layout.code_start, max_steps)
   }
 
-  verifier.verify(code)
-  pc = first_pc(code, drawing, start)
-  if start is not none and not verifier.allows_start(code, Int(pc) - layout.code_start) {
-    fail BadStart { address: pc }
+  if not is_unchecked { verifier.verify(code) }
+  if start is some(address)
+      and not starts.can_start(code, address, first_registers(drawing), is_unchecked) {
+    fail BadStart { address }
   }
 
-  if starts.skips_add(code, pc) { fail BadStart { address: pc } }
-
-  run_unchecked(code, drawing, max_steps, pc)
+  run_unchecked(code, drawing, max_steps, start else layout.code_start)
 }
 
-// Returns where a run begins. If no start is named, there needn't be an instruction there.
-pub fn first_pc(code: [u8], drawing: Drawing, start: u32?) -> u32 fails BadStart {
-  address = start else return layout.code_start
-  if not starts.can_start(code, address, first_registers(drawing)) { fail BadStart { address } }
-  address
-}
-
-// Runs any code at all, to show what the fence is for.
+// Runs any code at all, from any address.
 pub fn run_unchecked(
   code: [u8],
   drawing: Drawing,

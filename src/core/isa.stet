@@ -56,6 +56,9 @@ pub type Instruction =
   | jump_via(Register)
   | call_via(Register)
 
+// The size of a `compute_with`, which masks and checks are made of.
+pub const compute_with_size = 6
+
 pub fn Instruction.size(self) -> Int {
   claim 1 <= result <= 31
 
@@ -66,7 +69,8 @@ pub fn Instruction.size(self) -> Int {
     :compute(..) => 3
     :load(..) | :store(..) => 4
     :jump(_) | :call(_) => 5
-    :set(..) | :address(..) | :compute_with(..) | :branch(..) => 6
+    :set(..) | :address(..) | :branch(..) => 6
+    :compute_with(..) => compute_with_size
   }
 }
 
