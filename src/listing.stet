@@ -15,10 +15,13 @@ pub fn write<E>(code: [u8], add: fn([u8]) fails E) {
     }
 
     if at > 0 and at % layout.bundle_size == 0 { add("\n") }
-    add("{text.pad_end(comment_column)}; {(layout.code_start + at).hex(8)}\n")
+    add("{text.pad_end(comment_column)}; {address_text(at)}\n")
     at += size
   }
 }
+
+// The address of an offset in the code.
+pub fn address_text(offset: Size) -> Text { (layout.code_start + offset).hex(8) }
 
 pub fn instruction_text(instruction: Instruction) -> Text {
   match instruction {

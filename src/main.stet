@@ -3,11 +3,11 @@ must be proved
 
 import cli
 import io
-import core/isa
 import core/layout
 import core/verifier
 import ./assembler
 import ./checks { Form }
+import ./diagnosis { Original }
 import ./listing
 import ./machine
 import ./rewriter
@@ -76,9 +76,6 @@ RewriteOptions is cli.Cli { out as "-o --out" }
 // The input can't be used, or the plugin didn't finish cleanly. The command exits with 1.
 type Refused { message: Text }
 
-// A plugin before rewriting, and which of its forms is being run.
-type Original { code: List<u8>, form: Form }
-
 fn assemble(source: cli.File, out: cli.File) {
   code = assembler.assemble(io.read_text(source.path())) catch assembler.Mistake(mistake) {
     fail Refused { message: "{source.text()}: {mistake}" }
@@ -104,9 +101,8 @@ fn rewrite(plugin: cli.File, out: cli.File, form: Form) {
 
   code = read_plugin(plugin)
   rewritten = rewriter.rewrite(code, form) catch refusal {
-    fail Refused {
-      message: "{plugin.text()}: can't rewrite {address_text(refusal.offset)}: {refusal.reason.message}",
-    }
+    address = listing.address_text(refusal.offset)
+    fail Refused { message: "{plugin.text()}: can't rewrite {address}: {refusal.reason.message}" }
   }
 
   save_plugin(rewritten.code, plugin, out)
@@ -169,59 +165,17 @@ fn run(plugin: cli.File, drawing_file: cli.File, options: RunOptions) {
     }
   }
 
-  if trouble(code, original, outcome, drawing) is some(message) {
+  if diagnosis.trouble(code, original, outcome, drawing) is some(message) {
     fail Refused { message: "{plugin.text()}: {message}" }
   }
 
   io.with_stdout(add => add(outcome.canvas()))
 }
 
-// Says what went wrong in a run, or returns none if the plugin halted and did no harm.
-fn trouble(code: [u8], original: Original?, outcome: studio.Outcome, drawing: [u8]) -> Text? {
-  var overwritten = 0
-  for at, byte in outcome.machine.memory.drawing { overwritten += Int(byte != drawing[at]) }
-  if overwritten > 0 {
-    return "it overwrote {overwritten.with_noun("byte", "bytes")} of the open drawing"
-  }
-
-  cause = match outcome.stop {
-    some(:halted) => return none
-    some(:trapped) => match checks.stray_at(code, outcome.machine) {
-      some(:store(address)) => "stray store to {address.hex(8)}"
-      some(:jump(target)) => "stray jump to {target.hex(8)}"
-      none => "it reached a trap"
-    }
-    some(:bad_instruction) => "this isn't an instruction"
-    some(:left_code_space) => "this is outside its code space"
-    some(:bad_load(address)) => "it can't load from {address.hex(8)}"
-    some(:bad_store(address)) => "it can't store to {address.hex(8)}"
-    none => "it used up its {outcome.steps.with_noun("step", "steps")}"
-  }
-
-  pc = outcome.machine.pc
-  place = if original is some(it) { "\n{place_in(it, pc)}" } else { "" }
-  "stopped at {pc.hex(8)}: {cause}{place}"
-}
-
-// Says which of the original's instructions an address in its rewritten form belongs to.
-fn place_in(original: Original, address: u32) -> Text {
-  offset =
-    rewriter.CodeOffset.of(Int(address) - layout.code_start) else return "outside the original"
-  origin = rewriter.origin_of(original.code, original.form, offset) catch _ {
-    panic("form_of has rewritten this code")
-  }
-
-  at = origin else return "past the end of the original"
-  instruction = isa.decode(original.code[at..]) else panic("an origin is an instruction")
-  "in the original at {address_text(at)}: {listing.instruction_text(instruction)}"
-}
-
 fn rejected(plugin: cli.File, rejection: verifier.Rejection) -> Refused {
-  address = address_text(rejection.offset)
+  address = listing.address_text(rejection.offset)
   Refused { message: "{plugin.text()}: rejected at {address}: {rejection.reason.message}" }
 }
-
-fn address_text(offset: Size) -> Text { (layout.code_start + offset).hex(8) }
 
 fn bundles_text(code: [u8]) -> Text {
   (code.size / layout.bundle_size).with_noun("bundle", "bundles")
@@ -232,8 +186,12 @@ fn read_plugin(plugin: cli.File) -> List<u8> { read_at_most(plugin, layout.max_c
 // Reads a plugin, and any file that it's meant to have been rewritten from.
 fn read_with_original(plugin: cli.File, original: cli.File?) -> (List<u8>, Original?) {
   file = original else return (read_plugin(plugin), none)
-  rewritten = read_plugin_if_it_fits(plugin)
-  if read_plugin_if_it_fits(file) is some(source)
+
+  // The rewriter neither takes nor makes a plugin that's too large for the machine, so such a file
+  // is refused like any other that doesn't match. Both are read first, so that a file which can't
+  // be read is always reported as that.
+  rewritten = read_if_it_fits(plugin, layout.max_code_size)
+  if read_if_it_fits(file, layout.max_code_size) is some(source)
       and rewritten is some(code)
       and rewriter.form_of(code, source) is some(form) {
     return (code, Original { code: source, form })
@@ -242,15 +200,15 @@ fn read_with_original(plugin: cli.File, original: cli.File?) -> (List<u8>, Origi
   fail Refused { message: "{plugin.text()}: it wasn't rewritten from {file.text()}" }
 }
 
-fn read_plugin_if_it_fits(plugin: cli.File) -> List<u8>? {
-  read_plugin(plugin) catch Refused(_) { return none }
+fn read_at_most(file: cli.File, max_bytes: Size) -> List<u8> {
+  read_if_it_fits(file, max_bytes) else fail Refused {
+    message: "{file.text()}: the machine only has room for {max_bytes.with_commas()} bytes",
+  }
 }
 
-fn read_at_most(file: cli.File, max_bytes: Size) -> List<u8> {
+fn read_if_it_fits(file: cli.File, max_bytes: Size) -> List<u8>? {
   io.read(file.path(), max_bytes: max_bytes) catch io.Error { reason: :too_large, .. } {
-    fail Refused {
-      message: "{file.text()}: the machine only has room for {max_bytes.with_commas()} bytes",
-    }
+    return none
   }
 }
 

@@ -1,4 +1,5 @@
 // These tests run the real main on a simulated machine.
+import core/isa
 import server/scenarios { CommandResult, read_file, read_file_bytes, run_command, write_file }
 import ./random_plugins
 
@@ -464,14 +465,6 @@ test "--original names no instruction for a stop outside the code space" with sc
   })
 }
 
-test "the code space's last byte is past the end of the original, and the next is outside it" {
-  original = Original { code: assembler.assemble("halt"), form: each(Form.all) }
-  expect place_in(original, 0x0fff_ffff) == "outside the original"
-  expect place_in(original, 0x1000_0000) == "in the original at 10000000: halt"
-  expect place_in(original, 0x10ff_ffff) == "past the end of the original"
-  expect place_in(original, each(0x1100_0000, 0xffff_ffff)) == "outside the original"
-}
-
 test "--original adds no line to an overwritten drawing, however the run ended" with scenarios {
   end = each("halt", "trap", "", "load8 r3, [r1]", "jump r4", "again: jump again")
   overwrote = refusal("it overwrote 1 byte of the open drawing")
@@ -497,11 +490,11 @@ test "--original adds the place where the message says that the run stopped, and
     save_rewritten(source, "")
     var at = 0
     while at < layout.bundle_size and isa.decode(code[at..]) is some(instruction) {
-      options = "--unchecked --start {address_text(at)} --max-steps {seed % 16}"
+      options = "--unchecked --start {listing.address_text(at)} --max-steps {seed % 16}"
       var expected = run_on("a longer drawing", options)
       if expected.stderr.strip_prefix("fence: plugin: stopped at ") is some(rest) {
         address = Address.read(rest[..8]) else panic("the message has an address")
-        expected.stderr.add("{place_in(original, address.value)}\n")
+        expected.stderr.add("{diagnosis.place_in(original, address.value)}\n")
       }
 
       expect run_on("a longer drawing", "{options} --original raw") == expected

@@ -71,6 +71,9 @@ expect_refusal 'only has room for 16,777,184 bytes' verify traps
 expect_refusal "same: it wasn't rewritten from traps" run same drawing --original traps
 expect_refusal "traps: it wasn't rewritten from same" run traps drawing --original same
 
+# An original that can't be read is reported, even if the plugin is too large.
+"$PROGRAM" run traps drawing --original missing 2>&1 | grep -qxF 'fence: missing: no such file or folder'
+
 echo >> drawing
 expect_refusal 'only has room for 8,388,608 bytes' run fenced drawing
 [ ! -e unused ]
