@@ -1,9 +1,7 @@
 import ./assembler
+import ./helpers { mirror, rain }
 import ./random_plugins
 import ./studio
-
-const mirror: [u8] = embed "../examples/mirror.s"
-const rain: [u8] = embed "../examples/rain.s"
 
 // Runs the plugin until it stops, and returns false if it misbehaves or leaves a code address on
 // the canvas.

@@ -1,11 +1,9 @@
 // The plugins in examples/, from their source to their result.
 import ./assembler
 import ./checks { Form }
+import ./helpers { mirror, rain }
 import ./rewriter
 import ./studio
-
-const mirror: [u8] = embed "../examples/mirror.s"
-const rain: [u8] = embed "../examples/rain.s"
 
 fn assembled(source: [u8]) -> List<u8> { assembler.assemble(source.utf8_lossy()) }
 

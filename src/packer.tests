@@ -22,7 +22,8 @@ fn data_mask(from: Str) -> Text { "and r15, {from}, 0x00ffffff; or r15, r15, 0x2
 
 fn jump_mask(from: Str) -> Text { "and r15, {from}, 0x00ffffe0; or r15, r15, 0x10000000" }
 
-// Lines that fill `size` bytes and tell the packer nothing, and how `packed` shows them.
+// Lines that fill `size` bytes, and how `packed` shows them. Each `halt` clears the hints, so put
+// them before whatever the packer is meant to remember.
 fn filler(size: Size) -> (Text, Text) { ("halt\n".repeat(size), "halt; ".repeat(size)) }
 
 test "a store's whole address is masked" {

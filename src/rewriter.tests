@@ -1,6 +1,7 @@
 import random
 import core/verifier
 import ./assembler
+import ./helpers
 import ./random_plugins
 import ./studio
 
@@ -232,8 +233,7 @@ test "faulty plugins overwrite the drawing until they're rewritten" {
     harmful += Int(studio.run_unchecked(code, drawing, 2000).machine.memory.drawing != drawing)
 
     fenced = studio.run(rewrite(code).code, drawing, 2000)
-    expect fenced.machine.memory.drawing == drawing
-    expect fenced.stop is not some(:left_code_space | :bad_instruction)
+    helpers.expect_no_harm(fenced, drawing)
   }
 
   expect harmful >= 10
@@ -248,7 +248,6 @@ test "rewritten code with a changed byte is rejected, or still does no harm" (se
     var changed = copy code
     changed[rng.below(code.size)] ^= u8(1) << rng.below(8)
     outcome = studio.run(changed, drawing, 2000) catch _ { continue }
-    expect outcome.machine.memory.drawing == drawing
-    expect outcome.stop is not some(:left_code_space | :bad_instruction)
+    helpers.expect_no_harm(outcome, drawing)
   }
 }

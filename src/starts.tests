@@ -1,5 +1,5 @@
-import core/verifier
 import ./assembler
+import ./helpers
 import ./random_plugins
 import ./rewriter
 import ./studio
@@ -15,9 +15,7 @@ test "a faulty plugin does no harm, wherever it starts" (seed: u32) {
   code = rewriter.rewrite(raw).code
   for address in some_addresses(code, seed) {
     outcome = studio.run(code, drawing, 100, address) catch studio.BadStart(_) { continue }
-    expect outcome.machine.memory.drawing == drawing
-    expect outcome.stop is not some(:left_code_space | :bad_instruction)
-    if outcome.stop is some(:bad_store(at)) { expect 0x1fff_0000 <= at < 0x2101_0000 }
+    helpers.expect_no_harm(outcome, drawing)
   }
 }
 
@@ -106,10 +104,8 @@ test "wherever a form may start, it does what the original does from that instru
 
 // Whether a run may start between these two parts of a plugin that was fenced by hand.
 fn may_start_between(skipped: Str, rest: Str) -> Bool {
-  var code = assembler.assemble("{skipped}\n{rest}")
-  code.grow_to(code.size.round_up(bundle_size), 0)
-  verifier.verify(code)
-  address = u32(layout.code_start + assembler.assemble(skipped).size)
+  (code, start) = helpers.joined(skipped, rest)
+  address = u32(layout.code_start + start)
   _ = studio.run(code, [], 0, address) catch studio.BadStart(_) { return false }
   true
 }

@@ -1,15 +1,14 @@
 // These tests are outside src/core, since nothing in there can import the assembler.
-import core/layout { bundle_size }
+import core/layout
 import core/verifier { Reason, Rejection, allows_start, verify }
-import ./assembler
+import ./helpers
 
 const data_mask = "and r1, r2, 0xffffff\nor r1, r1, 0x20000000"
 const jump_mask = "and r1, r2, 0xffffe0\nor r1, r1, 0x10000000"
 
 // Returns where and why the code is rejected, once traps have filled its last bundle.
 fn rejection(source: Str) -> (Size, Reason)? {
-  var code = assembler.assemble(source)
-  code.grow_to(code.size.round_up(bundle_size), 0)
+  code = helpers.in_whole_bundles(source)
   verify(code) catch rejected { return (rejected.offset, rejected.reason) }
   none
 }
@@ -93,12 +92,10 @@ test "the code has to be whole bundles, and leave the last of its space free" {
   expect verify(List.filled(layout.code_space, 0)) fails Rejection { reason: :too_large, .. }
 }
 
-// Whether a run may start between these two parts of a plugin, which has to be accepted.
-fn may_start_between(skipped: Str, rest: Str) -> Bool {
-  var code = assembler.assemble("{skipped}\n{rest}")
-  code.grow_to(code.size.round_up(bundle_size), 0)
-  verify(code)
-  allows_start(code, assembler.assemble(skipped).size)
+// Whether the verifier finds that a run which starts at `rest` would miss a mask in `skipped`.
+fn skips_mask(skipped: Str, rest: Str) -> Bool {
+  (code, start) = helpers.joined(skipped, rest)
+  not allows_start(code, start)
 }
 
 test "a run may start before a mask or after what it protects, but not between them" {
@@ -112,16 +109,16 @@ test "a run may start before a mask or after what it protects, but not between t
 
   earlier = each("halt", "pad 31\nhalt\nhalt")
   between = each("", "pad 1", "move r3, r4", "beq r3, r4, 0x10000000")
-  expect may_start_between(earlier, "{mask}\n{between}\n{protected}")
-  expect not may_start_between("{earlier}\n{mask}", "{between}\n{protected}")
-  expect may_start_between("{earlier}\n{mask}\n{between}\n{protected}", "move r3, r4")
+  expect not skips_mask(earlier, "{mask}\n{between}\n{protected}")
+  expect skips_mask("{earlier}\n{mask}", "{between}\n{protected}")
+  expect not skips_mask("{earlier}\n{mask}\n{between}\n{protected}", "move r3, r4")
 }
 
 test "a run may not start halfway through a mask" {
-  expect not may_start_between("and r0, r0, 0xffffff", "or r0, r0, 0x20000000\nstore8 [r0], r1")
+  expect skips_mask("and r0, r0, 0xffffff", "or r0, r0, 0x20000000\nstore8 [r0], r1")
 }
 
 test "a run may skip the mask of a store that it can't run on to" {
   leave = each("halt", "trap", "jump 0x10000000", "call 0x10000000", "set r3, 0x10000000\njump r3")
-  expect may_start_between(data_mask, "{leave}\nstore8 [r1], r0")
+  expect not skips_mask(data_mask, "{leave}\nstore8 [r1], r0")
 }
