@@ -155,10 +155,11 @@ None of these files is built into the program. Each builds on those before it.
 
 | File in src/ | What it says or proves |
 |-|-|
-| original.stet | Where a plugin's instructions start, and which plugins are well formed |
+| reading.stet | Where the instructions of any code begin, and what they name |
+| rewritable.stet | Which plugins the rewriter has to take |
 | plan.stet | What the packer makes of one instruction. A change to the packer's output has to be made here too |
 | masking.stet | That this does what the instruction did, given what hints.stet proves of a shared mask |
-| checking.stet | That a check traps if what it tests is stray, and otherwise changes only r15 |
+| check_proofs.stet | That a check traps if what it tests is stray, and otherwise changes only r15 |
 | translation.stet | What the rewriter makes of a whole plugin, and where each target goes |
 | conduct.stet | Which plugins behave |
 | matching.stet | That an instruction which behaves can't tell that the code has moved |

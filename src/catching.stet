@@ -1,6 +1,6 @@
 // Why a strict form stops at a plugin's first stray store. None of this is built into the program.
 import core/layout { code_start, data_size, data_start }
-import ./checking
+import ./check_proofs
 import ./checks { stray_at }
 import ./conduct { Marks }
 import ./fidelity { are_in_step, caught_up, is_rewriting, last_marks, next_marks, slowdown }
@@ -8,10 +8,11 @@ import ./hints
 import ./machine { Machine, State, address_of, after_steps, leads_to, running, stepped }
 import ./masking
 import ./matching
-import ./original { instruction_at }
+import ./reading { instruction_at }
 import ./rewriter
 import ./studio { Drawing }
 import ./translation { cursor_at }
+import ./rewritable
 
 // A plugin that has behaved for some steps, and whose next is a stray store, is stopped there in
 // its strict form, and `--original` names that store.
@@ -44,13 +45,13 @@ pub proof fn first_stray_store_is_caught(code: [u8], drawing: Drawing, steps: In
 // `--original` names the instruction that owns a byte.
 proof fn owner_is_named(code: [u8], at: Int, offset: Int) {
   require translation.owns(code, :strict, at, offset)
-  require code.size <= layout.max_code_size, original.is_well_formed(code)
+  require code.size <= layout.max_code_size, rewritable.is_well_formed(code)
   require translation.packed_size(code, :strict) <= layout.max_code_size
 
   claim 0 <= offset <= layout.max_code_size and rewriter.origin_of(code, :strict, offset) == at
 
-  original.next_start(code, at)
-  translation.arrivals_keep_order(code, :strict, original.end_of(code, at), code.size)
+  reading.next_boundary(code, at)
+  translation.arrivals_keep_order(code, :strict, reading.end_of(code, at), code.size)
   if rewriter.origin_of(code, :strict, offset) returns found and found is some(named) {
     translation.owner_is_unique(code, :strict, at, named, offset)
   }
@@ -127,21 +128,21 @@ proof fn check_catches(
 ) {
   require is_rewriting(new, code, :strict),
     are_in_step(code, :strict, marks, running(raw), running(fenced))
-  require is_at_stray_store(code, running(raw)), limit > checking.most_steps
+  require is_at_stray_store(code, running(raw)), limit > check_proofs.most_steps
 
   claim is_caught(new, code, marks, raw, after_steps(new, running(fenced), limit))
 
   at = raw.pc - code_start
   if instruction_at(code, at) is some(:store(access, from)) {
     cursor = cursor_at(code, :strict, at)
-    failed = checking.failed(cursor, :store(access), fenced)
+    failed = check_proofs.failed(cursor, :store(access), fenced)
     fidelity.addresses_have_moved(new, code, :strict, at, :store(access, from))
     prove translation.is_translated_at(new, code, :strict, at)
-    prove not original.names_r15(code, at) and access.base != hints.scratch
-    prove checking.is_stray(:store(access), fenced.registers)
-    checking.check_runs(new, cursor, :store(access), fenced)
+    prove not rewritable.names_r15(code, at) and access.base != hints.scratch
+    prove check_proofs.is_stray(:store(access), fenced.registers)
+    check_proofs.check_runs(new, cursor, :store(access), fenced)
     masking.instruction_runs(new, cursor.aligned().at + checks.trap_offset, :trap, failed)
-    machine.stops_alike(new, running(fenced), running(failed), checking.most_steps, 1, limit)
+    machine.stops_alike(new, running(fenced), running(failed), check_proofs.most_steps, 1, limit)
     prove after_steps(new, running(fenced), limit) == State { machine: failed, stop: :trapped }
     prove stray_at(new, failed) == :store(address_of(access, fenced.registers))
   }

@@ -1,4 +1,5 @@
-// The checks that a strict form has before each store and indirect jump.
+// The checks that a strict form has before each store and indirect jump. check_proofs.stet proves
+// that they work.
 //
 // A check fills a bundle. It branches to the next bundle if all is well, and otherwise runs into a
 // trap. So it can only be entered at its start, and no jump finds its trap without being tested.
@@ -6,7 +7,7 @@
 // in a way that neither a plugin nor a mask does.
 import core/isa { Access, Instruction, Register }
 import core/layout { bundle_size }
-import ./checking
+import ./check_proofs
 import ./hints { scratch }
 import ./machine { Machine, Registers, address_of }
 import ./plan
@@ -124,7 +125,7 @@ pub fn check_at(code: [u8], start: Int) -> Aim? {
 
 // Whether a check would pass, if it were run with these registers.
 pub fn would_pass(aim: Aim, registers: Registers) -> Bool {
-  claim result == not checking.is_stray(aim, registers)
+  claim result == not check_proofs.is_stray(aim, registers)
 
   match aim {
     :store(access) => {

@@ -71,10 +71,10 @@ test "a plugin's own trap isn't stray, even in a copy of a check" {
 test "a trap in code that was fenced by hand is only stray if it's in a whole check" {
   (part, changed) = each(("0x60000000", "0x6000"), ("shr", "shl"), ("blt", "beq"), ("[r0]", "[r1]"))
   whole = assembler.assemble(check_of_r0)
-  expect stray_at(whole, studio.run_unchecked(whole, [], 100).machine) == :store(0x4000_0000)
+  expect stray_at(whole, studio.run_machine(whole, [], 100).machine) == :store(0x4000_0000)
 
   code = assembler.assemble(check_of_r0.replace(part, changed))
-  outcome = studio.run_unchecked(code, [], 100)
+  outcome = studio.run_machine(code, [], 100)
   expect outcome.stop == :trapped and stray_at(code, outcome.machine) is none
 }
 

@@ -8,7 +8,7 @@ import ./conduct { Marks }
 import ./fidelity { is_rewriting, slowdown }
 import ./hints { Hints }
 import ./machine { running }
-import ./original { end_of, instruction_at, is_start, start_of }
+import ./reading { end_of, instruction_at, is_instruction_boundary, beginning_of }
 import ./plan { Cursor }
 import ./rewriter
 import ./safety
@@ -18,8 +18,8 @@ import ./translation { arrival_at, cursor_at, new_address, relocated }
 // An effect is whatever follows a `halt`, a `trap` or a jump.
 spec fn is_effect(code: [u8], at: Int) -> Bool {
   0 < at < code.size
-    and is_start(code, at)
-    and instruction_at(code, start_of(code, at - 1))
+    and is_instruction_boundary(code, at)
+    and instruction_at(code, beginning_of(code, at - 1))
       is some(:halt | :trap | :jump(_) | :jump_via(_))
 }
 
@@ -54,7 +54,7 @@ pub proof fn effect_keeps_its_result(
 
   spec moved = new_address(code, form, address)
   claim if rewriter.rewrite(code, form) returns new
-      and studio.run_unchecked(code, drawing, steps, address) returns before
+      and studio.run_machine(code, drawing, steps, address) returns before
       and before.stop is not none
       and studio.run(new.code, drawing, limit, moved) returns after {
     after.stop == before.stop and after.canvas() == before.canvas()
@@ -77,7 +77,7 @@ proof fn effect_has_no_hints(code: [u8], form: Form, at: Int) {
 
 // The rest of an instruction's bundle is safe, given any facts that imply its hints.
 proof fn rest_runs_safely(new: [u8], code: [u8], form: Form, at: Int, facts: Facts) {
-  require is_rewriting(new, code, form), verifier.is_fenced(new), is_start(code, at)
+  require is_rewriting(new, code, form), verifier.is_fenced(new), is_instruction_boundary(code, at)
   require cursor_at(code, form, at).hints.are_implied_by(facts)
   decreases code.size - at
 
@@ -159,7 +159,7 @@ proof fn group_is_safe(new: [u8], cursor: Cursor, instruction: Instruction, fact
 
   // A group that doesn't fit leaves only padding in this bundle.
   if group.size() <= cursor.room() {
-    start = cursor.start_of(group)
+    start = cursor.beginning_of(group)
     step_is_safe(new, start + group.mask_size(), group.instruction, facts_after_mask(facts, group))
     if group.mask is some(mask) {
       rest = if mask.offset == 0 { start } else { start + 6 }

@@ -9,7 +9,7 @@ fn assembled(source: [u8]) -> List<u8> { assembler.assemble(source.utf8_lossy())
 
 test "mirror flips a drawing, with or without its masks" {
   drawing = copy "(a/\n\n<bc".bytes
-  raw = studio.run_unchecked(assembled(mirror), drawing, 10_000)
+  raw = studio.run_machine(assembled(mirror), drawing, 10_000)
   fenced = studio.run(rewriter.rewrite(assembled(mirror), each(Form.all)).code, drawing, 10_000)
   expect raw.stop == :halted and raw.canvas() == "\\a)\n\ncb>".bytes
   expect fenced.stop == :halted and fenced.canvas() == raw.canvas()
@@ -17,7 +17,7 @@ test "mirror flips a drawing, with or without its masks" {
 
 test "rain falls on the open drawing, until its masks move it to the canvas" {
   drawing = List.filled(20, u8(' '))
-  raw = studio.run_unchecked(assembled(rain), drawing, 10_000)
+  raw = studio.run_machine(assembled(rain), drawing, 10_000)
   fenced = studio.run(rewriter.rewrite(assembled(rain)).code, drawing, 10_000)
   expect raw.machine.memory.drawing.has(',')
   expect fenced.machine.memory.drawing == drawing
@@ -27,7 +27,7 @@ test "rain falls on the open drawing, until its masks move it to the canvas" {
 test "rain's strict form stops at its first drop" {
   strict = rewriter.rewrite(assembled(rain), :strict).code
   drawing = List.filled(20, u8(' '))
-  raw = studio.run_unchecked(assembled(rain), drawing, 10_000)
+  raw = studio.run_machine(assembled(rain), drawing, 10_000)
   drop = raw.machine.memory.drawing.find(',') else panic("it rains")
   stopped = studio.run(strict, drawing, 10_000).machine
   expect checks.stray_at(strict, stopped) == :store(u32(0x4000_0000 + drop))

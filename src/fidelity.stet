@@ -5,17 +5,18 @@
 // instruction that the plugin runs, the copy runs what the packer made of it.
 import core/isa { Instruction }
 import core/layout { code_start }
-import ./checking
+import ./check_proofs
 import ./checks { Form, aim_of }
 import ./conduct { Marks }
 import ./hints
 import ./machine { Machine, State, after_steps, executed, leads_to, running, stepped }
 import ./masking { at_offset }
 import ./matching { has_moved, memories_match, registers_match }
-import ./original { end_of, instruction_at, is_start }
+import ./reading { end_of, instruction_at, is_instruction_boundary }
 import ./rewriter
 import ./studio { Drawing }
 import ./translation { arrival_at, cursor_at, relocated }
+import ./rewritable
 
 // The copy runs what stands for an instruction, and then any padding before a landing. README.md
 // promises these numbers, so they aren't worked out from `masking.most_steps`.
@@ -35,7 +36,7 @@ pub proof fn rewriting_keeps_the_result(
   require limit >= slowdown(form) * steps, behaves(code, drawing, code_start, steps)
 
   claim if rewriter.rewrite(code, form) returns new
-      and studio.run_unchecked(code, drawing, steps) returns before
+      and studio.run_machine(code, drawing, steps) returns before
       and before.stop is not none {
     studio.run(new.code, drawing, limit) returns after
       and after.stop == before.stop
@@ -66,7 +67,7 @@ pub spec fn last_marks(code: [u8], marks: Marks, raw: State, steps: Int) -> Mark
 pub spec fn is_rewriting(new: [u8], code: [u8], form: Form) -> Bool {
   code.size <= layout.max_code_size
     and new.size <= layout.max_code_size
-    and original.is_well_formed(code)
+    and rewritable.is_well_formed(code)
     and translation.is_translation(new, code, form)
 }
 
@@ -79,7 +80,7 @@ pub spec fn are_in_step(code: [u8], form: Form, marks: Marks, raw: State, fenced
   if raw.stop is not none { return true }
 
   at = raw.machine.pc - code_start
-  is_start(code, at)
+  is_instruction_boundary(code, at)
     and fenced.machine.pc == code_start + cursor_at(code, form, at).at
     and cursor_at(code, form, at).hints.hold(fenced.machine.registers)
     and registers_match(code, form, marks, raw.machine.registers, fenced.machine.registers)
@@ -103,7 +104,7 @@ spec fn after_group(new: [u8], code: [u8], form: Form, raw: Machine, fenced: Mac
       masking.outcome(
         cursor.checked(aim),
         relocated(code, form, instruction),
-        checking.passed(cursor, aim, fenced),
+        check_proofs.passed(cursor, aim, fenced),
       )
     }
   }
@@ -126,10 +127,12 @@ pub proof fn addresses_have_moved(
   at: Int,
   instruction: Instruction,
 ) {
-  require is_rewriting(new, code, form), is_start(code, at), instruction_at(code, at) == instruction
+  require is_rewriting(new, code, form),
+    is_instruction_boundary(code, at),
+    instruction_at(code, at) == instruction
 
   spec next = end_of(code, at)
-  claim is_start(code, next), cursor_at(code, form, next).at <= new.size
+  claim is_instruction_boundary(code, next), cursor_at(code, form, next).at <= new.size
   claim arrival_at(code, form, next)
     == cursor_at(code, form, at)
       .checked(aim_of(form, instruction))
@@ -144,11 +147,11 @@ pub proof fn addresses_have_moved(
   }
 
   if instruction.target() is some(target) {
-    prove original.is_landing(code, target - code_start)
+    prove reading.is_landing(code, target - code_start)
     translation.cursor_is_inside(code, form, target - code_start)
   }
 
-  original.next_start(code, at)
+  reading.next_boundary(code, at)
   translation.next_arrival(code, form, at, relocated(code, form, instruction))
 }
 
@@ -186,14 +189,14 @@ proof fn group_keeps_up(
   translation.cursor_advances(code, form, at)
   moved = relocated(code, form, instruction)
   prove translation.is_translated_at(new, code, form, at)
-  prove not original.operands(instruction).has(hints.scratch)
+  prove not reading.operands(instruction).has(hints.scratch)
 
   // Any check lets the instruction through, and leaves the plugin's registers as they were.
   aim = aim_of(form, instruction)
   cursor = cursor_at(code, form, at).checked(aim)
-  ready = checking.passed(cursor_at(code, form, at), aim, fenced)
+  ready = check_proofs.passed(cursor_at(code, form, at), aim, fenced)
   if aim is some(checked) {
-    checking.check_runs(new, cursor_at(code, form, at), checked, fenced)
+    check_proofs.check_runs(new, cursor_at(code, form, at), checked, fenced)
   }
 
   prove registers_match(code, form, marks, raw.registers, ready.registers)

@@ -6,7 +6,7 @@ import core/isa { Access, Instruction, Register }
 import core/layout
 import core/verifier { Facts, Known, is_pinned }
 import ./machine { Machine, Registers, address_of }
-import ./original
+import ./reading
 
 pub type Kind =
   | unknown
@@ -167,7 +167,7 @@ pub proof fn omitted_mask_is_redundant(hints: Hints, access: Access, registers: 
 
 // The hints still hold after any instruction that a plugin may have.
 pub proof fn hints_keep_up(hints: Hints, before: Machine, instruction: Instruction) {
-  require hints.hold(before.registers), not original.operands(instruction).has(scratch)
+  require hints.hold(before.registers), not reading.operands(instruction).has(scratch)
 
   spec after = machine.executed(before, instruction)
   claim after.stop is not none or hints.followed(instruction).hold(after.machine.registers)

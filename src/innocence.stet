@@ -5,7 +5,7 @@ import ./conduct { Marks }
 import ./fidelity { are_in_step, caught_up, is_rewriting, last_marks, next_marks, slowdown }
 import ./hints { scratch }
 import ./machine { Machine, State, after_steps, running, stepped }
-import ./original { end_of, instruction_at, is_start }
+import ./reading { end_of, instruction_at, is_instruction_boundary }
 import ./plan
 import ./rewriter
 import ./studio { Drawing }
@@ -26,7 +26,7 @@ pub proof fn ordinary_form_never_strays(code: [u8], stopped: Machine) {
 }
 
 proof fn no_bundle_is_a_check(new: [u8], code: [u8], at: Int, bundle: Int, aim: Aim) {
-  require is_rewriting(new, code, :ordinary), is_start(code, at)
+  require is_rewriting(new, code, :ordinary), is_instruction_boundary(code, at)
   decreases code.size - at
 
   claim if bundle % bundle_size == 0 and bundle >= arrival_at(code, :ordinary, at).at {
@@ -36,10 +36,10 @@ proof fn no_bundle_is_a_check(new: [u8], code: [u8], at: Int, bundle: Int, aim: 
   prove translation.is_translated_at(new, code, :ordinary, at)
 
   if at < code.size {
-    original.next_start(code, at)
+    reading.next_boundary(code, at)
     if instruction_at(code, at) is some(instruction) {
       fidelity.addresses_have_moved(new, code, :ordinary, at, instruction)
-      prove not original.operands(instruction).has(scratch)
+      prove not reading.operands(instruction).has(scratch)
     }
 
     no_bundle_is_a_check(new, code, end_of(code, at), bundle, aim)
@@ -119,7 +119,9 @@ proof fn own_stop_is_no_stray(
 
 // A plugin's own trap is never called stray, in either form, whatever is in its registers.
 pub proof fn own_trap_is_no_stray(new: [u8], code: [u8], form: Form, at: Int, stopped: Machine) {
-  require is_rewriting(new, code, form), is_start(code, at), instruction_at(code, at) == :trap
+  require is_rewriting(new, code, form),
+    is_instruction_boundary(code, at),
+    instruction_at(code, at) == :trap
   require stopped.pc == code_start + cursor_at(code, form, at).at
 
   claim stray_at(new, stopped) is none
@@ -131,13 +133,13 @@ pub proof fn own_trap_is_no_stray(new: [u8], code: [u8], form: Form, at: Int, st
 }
 
 proof fn nothing_starts_with_a_note(new: [u8], code: [u8], form: Form, at: Int) {
-  require is_rewriting(new, code, form), is_start(code, at)
+  require is_rewriting(new, code, form), is_instruction_boundary(code, at)
 
   claim instruction_at(new, arrival_at(code, form, at).at) is not some(:load(15, _) | :move(15, _))
 
   prove translation.is_translated_at(new, code, form, at)
 
   if instruction_at(code, at) is some(instruction) {
-    prove not original.operands(instruction).has(scratch)
+    prove not reading.operands(instruction).has(scratch)
   }
 }

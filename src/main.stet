@@ -18,7 +18,7 @@ import ./translation
 
 // A plugin is only run by `run`, and only through the call that its claim is about.
 claim never uses machine.Machine.step except [run]
-claim never uses machine.Machine.step except [studio.run_unchecked]
+claim never uses machine.Machine.step except [studio.run_machine]
 
 // A file is only written by the call that the claim on `rewrite` is about.
 claim never uses files except [files.read, io.save]
@@ -131,12 +131,12 @@ fn verify(plugin: cli.File) {
 
 // Prints the plugin's result. The open drawing is a copy in memory, and its file is never written.
 fn run(plugin: cli.File, drawing_file: cli.File, options: RunOptions) {
-  claim before studio.run_unchecked(running, _, _, pc) {
+  claim before studio.run_machine(running, _, _, pc) {
     options.unchecked or safety.is_fenced_from(running, pc) and not starts.skips_add(running, pc)
   }
 
   // It begins at the instruction that was named, or at the first byte if none was.
-  claim before studio.run_unchecked(running, _, _, pc) {
+  claim before studio.run_machine(running, _, _, pc) {
     match options.start {
       some(named) => pc == named.value and starts.is_instruction(running, pc - layout.code_start)
       none => pc == layout.code_start
@@ -144,7 +144,7 @@ fn run(plugin: cli.File, drawing_file: cli.File, options: RunOptions) {
   }
 
   // With `--original`, what's run is what the rewriter makes of that file.
-  claim before studio.run_unchecked(running, _, _, _) {
+  claim before studio.run_machine(running, _, _, _) {
     if options.original is some(file) {
       any io.read(from, _) returned source {
         from == file.path() and any form: Form { translation.is_translation(running, source, form) }

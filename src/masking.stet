@@ -4,7 +4,7 @@ import core/isa { Instruction }
 import core/layout { code_start }
 import ./hints { scratch }
 import ./machine { Machine, Registers, State, address_of, executed, leads_to, running }
-import ./original { instruction_at }
+import ./reading { instruction_at }
 import ./plan { Cursor, Mask }
 
 // Two pads, the three instructions of a mask, and what it protects.
@@ -48,14 +48,14 @@ spec fn masked(before: Machine, mask: Mask?) -> Machine {
 pub spec fn outcome(cursor: Cursor, instruction: Instruction, before: Machine) -> State {
   group = plan.group_for(cursor, instruction)
   executed(
-    at_offset(masked(before, group.mask), cursor.start_of(group) + group.mask_size()),
+    at_offset(masked(before, group.mask), cursor.beginning_of(group) + group.mask_size()),
     group.instruction,
   )
 }
 
 // The packed code has the same effect as the instruction would, if that ended where its group does.
 pub proof fn masks_change_nothing(cursor: Cursor, instruction: Instruction, before: Machine) {
-  require not original.operands(instruction).has(scratch)
+  require not reading.operands(instruction).has(scratch)
   require cursor.hints.hold(before.registers), is_well_aimed(instruction, before.registers)
 
   spec next = cursor.after(instruction)
@@ -98,7 +98,7 @@ pub proof fn masks_change_nothing(cursor: Cursor, instruction: Instruction, befo
       and ready.registers[safe] == before.registers[register]
   }
 
-  prove cursor.start_of(group) + group.mask_size() == next.at - instruction.size()
+  prove cursor.beginning_of(group) + group.mask_size() == next.at - instruction.size()
 
   hints.hints_keep_up(
     cursor.with_room(group).hints,
@@ -131,7 +131,7 @@ pub proof fn packed_code_runs(
   claim machine.moves_to(code, before, outcome(cursor, instruction, before), most_steps)
 
   group = plan.group_for(cursor, instruction)
-  start = cursor.start_of(group)
+  start = cursor.beginning_of(group)
   in_bundle = at_offset(before, cursor.with_room(group).at)
   at_group = at_offset(before, start)
   ready = at_offset(masked(before, group.mask), start + group.mask_size())

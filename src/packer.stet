@@ -8,7 +8,7 @@ import core/layout { bundle_size }
 import core/verifier { facts_after, no_facts }
 import ./checks { Aim }
 import ./hints { Hints, scratch }
-import ./original
+import ./reading
 import ./plan { Cursor }
 
 const mask_size = 2 * isa.compute_with_size  // A mask is an `and` and an `or`.
@@ -128,7 +128,7 @@ fn Packer.emit(edit self, instruction: Instruction) {
   claim @code.size == old @code.size + instruction.size()
   claim @hints
     == if @room() == bundle_size { Hints.new() } else { (old @hints).followed(instruction) }
-  claim original.instruction_at(@code, old @code.size) == instruction
+  claim reading.instruction_at(@code, old @code.size) == instruction
     and plan.keeps(old @code, @code)
 
   spec before = @code

@@ -75,7 +75,7 @@ test "two places with only a pad between them are still told apart" {
     "call f\npad 1\nend: halt\nf: {paint_if_apart}\njump r14",
   )
 
-  expect studio.run_unchecked(assembler.assemble(source), [7], 100).canvas() == [1]
+  expect studio.run_machine(assembler.assemble(source), [7], 100).canvas() == [1]
   expect studio.run(rewritten(source), [7], 100).canvas() == [1]
 }
 
@@ -180,7 +180,7 @@ test "a mask isn't shared across a shift of its base" {
 
 // Expects the plugin to halt, and to leave the same memory whether or not it's been rewritten.
 fn expect_same_result(code: [u8]) {
-  before = studio.run_unchecked(code, [], 100)
+  before = studio.run_machine(code, [], 100)
   after = studio.run(rewrite(code).code, [], 100)
   expect before.stop == :halted and after.stop == :halted
   expect after.machine.memory == before.machine.memory
@@ -214,7 +214,7 @@ test "any instructions with proper targets are rewritten, and accepted" (
 
 test "a plugin that behaves gives the same result after it's rewritten" (seed: u32) {
   code = assembler.assemble(random_plugins.source(seed, is_faulty: false))
-  before = studio.run_unchecked(code, [1, 2, 3], 100_000)
+  before = studio.run_machine(code, [1, 2, 3], 100_000)
   after = studio.run(rewrite(code, each(Form.all)).code, [1, 2, 3], 100_000)
   expect before.stop == :halted and after.stop == :halted
   expect after.machine.memory == before.machine.memory
@@ -230,7 +230,7 @@ test "faulty plugins overwrite the drawing until they're rewritten" {
   var harmful = 0
   for seed in 0..50 {
     code = assembler.assemble(random_plugins.source(seed, is_faulty: true))
-    harmful += Int(studio.run_unchecked(code, drawing, 2000).machine.memory.drawing != drawing)
+    harmful += Int(studio.run_machine(code, drawing, 2000).machine.memory.drawing != drawing)
 
     fenced = studio.run(rewrite(code).code, drawing, 2000)
     helpers.expect_no_harm(fenced, drawing)

@@ -63,7 +63,7 @@ const blank: studio.Drawing = List.filled(64, u8('.'))
 // Expects a form to start at `start`, and to do what the original does from its offset `at`.
 fn expect_same_from(raw: [u8], at: Int, code: [u8], start: Int) {
   after = studio.run(code, blank, 1000, u32(layout.code_start + start))
-  before = studio.run_unchecked(raw, blank, 100, u32(layout.code_start + at))
+  before = studio.run_machine(raw, blank, 100, u32(layout.code_start + at))
   if before.stop == :left_code_space { return }  // It jumped through a register that wasn't set.
 
   expect before.stop is some(:halted | :trapped)

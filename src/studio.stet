@@ -49,11 +49,11 @@ pub fn run(
     fail BadStart { address }
   }
 
-  run_unchecked(code, drawing, max_steps, start else layout.code_start)
+  run_machine(code, drawing, max_steps, start else layout.code_start)
 }
 
 // Runs any code at all, from any address.
-pub fn run_unchecked(
+pub fn run_machine(
   code: [u8],
   drawing: Drawing,
   max_steps: Int,

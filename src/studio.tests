@@ -20,7 +20,7 @@ test "a plugin reads the drawing and paints on a copy" {
 test "a plugin that would overwrite the drawing only runs unchecked" {
   code = assembler.assemble("store8 [r0], r1\nhalt\npad 27")
   expect run(code, [9], 100) fails verifier.Rejection { reason: :unmasked_store, .. }
-  expect run_unchecked(code, [9], 100).machine.memory.drawing == [1]
+  expect run_machine(code, [9], 100).machine.memory.drawing == [1]
 }
 
 test "a store past either end of the data stops in a guard strip" {

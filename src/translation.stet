@@ -3,8 +3,9 @@ import core/isa { Instruction }
 import core/layout { bundle_size, code_start }
 import ./checks { Form, aim_of }
 import ./hints { Hints }
-import ./original { end_of, instruction_at, is_landing, is_start, start_of }
+import ./reading { end_of, instruction_at, is_landing, is_instruction_boundary, beginning_of }
 import ./plan { Cursor }
+import ./rewritable
 
 // The new code has each of the plugin's instructions in turn, and nothing else.
 pub spec fn is_translation(new: [u8], code: [u8], form: Form) -> Bool {
@@ -13,7 +14,7 @@ pub spec fn is_translation(new: [u8], code: [u8], form: Form) -> Bool {
 
 pub spec fn is_translated_before(new: [u8], code: [u8], form: Form, end: Int) -> Bool {
   every at in 0..end {
-    not is_start(code, at) or is_translated_at(new, code, form, at)
+    not is_instruction_boundary(code, at) or is_translated_at(new, code, form, at)
   }
 }
 
@@ -34,7 +35,7 @@ pub spec fn packed_size(code: [u8], form: Form) -> Int { cursor_at(code, form, c
 // Whether a byte of the new code is in what stands for the instruction at `at`, or in the padding
 // before that.
 pub spec fn owns(code: [u8], form: Form, at: Int, offset: Int) -> Bool {
-  is_start(code, at)
+  is_instruction_boundary(code, at)
     and at < code.size
     and arrival_at(code, form, at).at <= offset < arrival_at(code, form, end_of(code, at)).at
 }
@@ -56,7 +57,7 @@ pub spec fn arrival_at(code: [u8], form: Form, at: Int) -> Cursor {
   claim is_proper(result)
 
   if at <= 0 { return Cursor { at: 0, hints: Hints.new() } }
-  last = start_of(code, at - 1)
+  last = beginning_of(code, at - 1)
   cursor = cursor_at(code, form, last)
   instruction = instruction_at(code, last) else return cursor
   cursor.checked(aim_of(form, instruction)).after(with_target(instruction, code_start))
@@ -93,7 +94,7 @@ pub spec fn with_target(instruction: Instruction, target: u32) -> Instruction {
 // Packing an instruction brings the packer to the next, whichever entry it's given as its target.
 // That's why the rewriter's two passes agree.
 pub proof fn next_arrival(code: [u8], form: Form, at: Int, packed: Instruction) {
-  require is_start(code, at)
+  require is_instruction_boundary(code, at)
   require instruction_at(code, at) is some(instruction)
     and with_target(packed, code_start) == with_target(instruction, code_start)
   require if packed.target() is some(target) { layout.is_entry(target) }
@@ -101,12 +102,12 @@ pub proof fn next_arrival(code: [u8], form: Form, at: Int, packed: Instruction) 
   claim arrival_at(code, form, end_of(code, at))
     == cursor_at(code, form, at).checked(aim_of(form, packed)).after(packed)
 
-  original.next_start(code, at)
+  reading.next_boundary(code, at)
 }
 
 // Each instruction is packed after the one before, and takes at most a bundle, besides its check's.
 pub proof fn cursor_advances(code: [u8], form: Form, at: Int) {
-  require is_start(code, at), at < code.size
+  require is_instruction_boundary(code, at), at < code.size
 
   spec here = cursor_at(code, form, at).at
   spec next = end_of(code, at)
@@ -115,30 +116,33 @@ pub proof fn cursor_advances(code: [u8], form: Form, at: Int) {
     <= cursor_at(code, form, next).at
     <= cursor_at(code, form, at).aligned().at + most_bytes(form)
 
-  original.next_start(code, at)
+  reading.next_boundary(code, at)
   unfold arrival_at(code, form, next)
 }
 
 // Instructions keep their order, and no two come to share an address.
 pub proof fn order_is_kept(code: [u8], form: Form, at: Int, later: Int) {
-  require original.is_well_formed(code), is_start(code, at), is_start(code, later), at < later
+  require rewritable.is_well_formed(code),
+    is_instruction_boundary(code, at),
+    is_instruction_boundary(code, later),
+    at < later
   decreases later - at
 
   claim cursor_at(code, form, at).at < cursor_at(code, form, later).at
 
-  original.next_start(code, at)
+  reading.next_boundary(code, at)
   cursor_advances(code, form, at)
   if end_of(code, at) < later { order_is_kept(code, form, end_of(code, at), later) }
 }
 
 pub proof fn arrivals_keep_order(code: [u8], form: Form, at: Int, later: Int) {
-  require is_start(code, at), is_start(code, later), at <= later
+  require is_instruction_boundary(code, at), is_instruction_boundary(code, later), at <= later
   decreases later - at
 
   claim arrival_at(code, form, at).at <= arrival_at(code, form, later).at
 
   if at < later {
-    original.next_start(code, at)
+    reading.next_boundary(code, at)
     cursor_advances(code, form, at)
     arrivals_keep_order(code, form, end_of(code, at), later)
   }
@@ -149,19 +153,19 @@ pub proof fn owner_is_unique(code: [u8], form: Form, a: Int, b: Int, offset: Int
   claim if owns(code, form, a, offset) and owns(code, form, b, offset) { a == b }
 
   if owns(code, form, a, offset) and owns(code, form, b, offset) and a != b {
-    original.next_start(code, min(a, b))
+    reading.next_boundary(code, min(a, b))
     arrivals_keep_order(code, form, end_of(code, min(a, b)), max(a, b))
   }
 }
 
 pub proof fn cursor_is_inside(code: [u8], form: Form, at: Int) {
-  require is_start(code, at)
+  require is_instruction_boundary(code, at)
   decreases code.size - at
 
   claim cursor_at(code, form, at).at <= packed_size(code, form)
 
   if at < code.size {
-    original.next_start(code, at)
+    reading.next_boundary(code, at)
     cursor_advances(code, form, at)  // The cursor never goes back.
     cursor_is_inside(code, form, end_of(code, at))
   }
@@ -171,14 +175,14 @@ pub proof fn cursor_is_inside(code: [u8], form: Form, at: Int) {
 // more. So a plugin always fits if it has no more instructions than the code space has bundles, and
 // its strict form does if it has half as many.
 pub proof fn size_is_bounded(code: [u8], form: Form, at: Int) {
-  require is_start(code, at)
+  require is_instruction_boundary(code, at)
   decreases at
 
-  claim cursor_at(code, form, at).at <= original.count_before(code, at) * most_bytes(form)
+  claim cursor_at(code, form, at).at <= reading.count_before(code, at) * most_bytes(form)
 
   if at > 0 {
-    last = start_of(code, at - 1)
-    prove is_start(code, last) and end_of(code, last) == at
+    last = beginning_of(code, at - 1)
+    prove is_instruction_boundary(code, last) and end_of(code, last) == at
     size_is_bounded(code, form, last)
     cursor_advances(code, form, last)
   }
@@ -186,14 +190,14 @@ pub proof fn size_is_bounded(code: [u8], form: Form, at: Int) {
 
 // Nothing comes earlier in the strict form than it does in the ordinary one.
 pub proof fn strict_is_no_smaller(code: [u8], at: Int) {
-  require is_start(code, at)
+  require is_instruction_boundary(code, at)
   decreases at
 
   claim cursor_at(code, :ordinary, at).at <= cursor_at(code, :strict, at).at
 
   if at > 0 {
-    last = start_of(code, at - 1)
-    prove is_start(code, last) and end_of(code, last) == at
+    last = beginning_of(code, at - 1)
+    prove is_instruction_boundary(code, last) and end_of(code, last) == at
     strict_is_no_smaller(code, last)
     unfold arrival_at(code, :ordinary, at)
     unfold arrival_at(code, :strict, at)
