@@ -6,8 +6,8 @@ import ./studio
 
 // Runs a form of the plugin, and returns what strayed.
 fn stray_in(source: Str, form: Form = :strict) -> Stray? {
-  code = rewriter.rewrite(assembler.assemble(source), form).code
-  stray_at(code, studio.run(code, [7, 7], 1000).machine)
+  rewritten = rewriter.rewrite(assembler.assemble(source), form).code
+  stray_at(rewritten, studio.run(rewritten, [7, 7], 1000).machine)
 }
 
 fn store_at(address: u32, offset: i16, bits: Int) -> Text {
@@ -80,19 +80,21 @@ test "a trap in code that was fenced by hand is only stray if it's in a whole ch
 
 // Runs a plugin as it is, and returns the offset and the address of its first store that has a byte
 // outside the data. It's none if the plugin stops or misbehaves before that.
-fn first_stray_store(code: [u8], drawing: studio.Drawing) -> (Int, u32)? {
-  var raw = studio.first_machine(drawing), marks = Marks.new()
+fn first_stray_store(original: [u8], drawing: studio.Drawing) -> (Int, u32)? {
+  var state = studio.first_machine(drawing), marks = Marks.new()
   loop {
-    at = Int(raw.pc) - layout.code_start
-    instruction = try isa.decode(code[at..])
+    at = Int(state.pc) - layout.code_start
+    instruction = try isa.decode(original[at..])
     if instruction is :store(access, _) {
-      address = address_of(access, raw.registers)
+      address = address_of(access, state.registers)
       if address < 0x2000_0000 or Int(address) + access.width.size > 0x2100_0000 {
         return (at, address)
       }
     }
 
-    if not marks.follow(instruction, raw.registers) or raw.step(code) is not none { return none }
+    if not marks.follow(instruction, state.registers) or state.step(original) is not none {
+      return none
+    }
   }
 }
 
@@ -100,12 +102,12 @@ test "faulty plugins are stopped at their first stray store" {
   drawing = List.filled(64, u8(0xaa))
   var caught = 0
   for seed in 0..50 {
-    code = assembler.assemble(random_plugins.source(seed, is_faulty: true))
-    (at, address) = first_stray_store(code, drawing) else continue
-    strict = rewriter.rewrite(code, :strict).code
+    original = assembler.assemble(random_plugins.source(seed, is_faulty: true))
+    (at, address) = first_stray_store(original, drawing) else continue
+    strict = rewriter.rewrite(original, :strict).code
     stopped = studio.run(strict, drawing, 100_000).machine
     expect stray_at(strict, stopped) == :store(address)
-    expect rewriter.origin_of(code, :strict, Int(stopped.pc) - layout.code_start) == at
+    expect rewriter.origin_of(original, :strict, Int(stopped.pc) - layout.code_start) == at
     caught += 1
   }
 
@@ -114,15 +116,15 @@ test "faulty plugins are stopped at their first stray store" {
 
 test "an ordinary form has no place that would be called stray" (seed: u32) {
   source = random_plugins.source(seed, is_faulty: true).replace("store8 [r0", "trap\nstore8 [r0")
-  code = rewriter.rewrite(assembler.assemble(source)).code
+  rewritten = rewriter.rewrite(assembler.assemble(source)).code
   var anywhere = Machine {
     registers: [0; 16],
     pc: 0,
     memory: machine.Memory { plugin_data: [], drawing: [] },
   }
 
-  for at in 0..code.size {
+  for at in 0..rewritten.size {
     anywhere.pc = u32(layout.code_start + at)
-    expect stray_at(code, anywhere) is none
+    expect stray_at(rewritten, anywhere) is none
   }
 }

@@ -92,15 +92,15 @@ fn list(plugin: cli.File) {
 fn rewrite(plugin: cli.File, out: cli.File, form: Form) {
   // What's saved is what the rewriter made of the plugin's file, so the verifier accepts it.
   claim before io.save(to, saved, _) {
-    to == out.path() and verifier.is_fenced(saved) and any io.read(from, _) returned code {
-      from == plugin.path() and translation.is_translation(saved, code, form)
+    to == out.path() and verifier.is_fenced(saved) and any io.read(from, _) returned original {
+      from == plugin.path() and translation.is_translation(saved, original, form)
     }
   }
 
   claim if succeeds { io.save returned _ }
 
-  code = read_plugin(plugin)
-  rewritten = rewriter.rewrite(code, form) catch refusal {
+  original = read_plugin(plugin)
+  rewritten = rewriter.rewrite(original, form) catch refusal {
     address = listing.address_text(refusal.offset)
     fail Refused { message: "{plugin.text()}: can't rewrite {address}: {refusal.reason.message}" }
   }
@@ -108,7 +108,7 @@ fn rewrite(plugin: cli.File, out: cli.File, form: Form) {
   save_plugin(rewritten.code, plugin, out)
   masks = "{rewritten.masks.added.with_noun("mask", "masks")} added and {rewritten.masks.omitted.with_commas()} omitted"
   io.print_error(
-    "{code.size.with_noun("byte", "bytes")} became {bundles_text(rewritten.code)}, with {masks}"
+    "{original.size.with_noun("byte", "bytes")} became {bundles_text(rewritten.code)}, with {masks}"
   )
 }
 
@@ -131,23 +131,24 @@ fn verify(plugin: cli.File) {
 
 // Prints the plugin's result. The open drawing is a copy in memory, and its file is never written.
 fn run(plugin: cli.File, drawing_file: cli.File, options: RunOptions) {
-  claim before studio.run_machine(running, _, _, pc) {
-    options.unchecked or safety.is_fenced_from(running, pc) and not starts.skips_add(running, pc)
+  claim before studio.run_machine(code, _, _, pc) {
+    options.unchecked or safety.is_fenced_from(code, pc) and not starts.skips_add(code, pc)
   }
 
   // It begins at the instruction that was named, or at the first byte if none was.
-  claim before studio.run_machine(running, _, _, pc) {
+  claim before studio.run_machine(code, _, _, pc) {
     match options.start {
-      some(named) => pc == named.value and starts.is_instruction(running, pc - layout.code_start)
+      some(named) => pc == named.value and starts.is_instruction(code, pc - layout.code_start)
       none => pc == layout.code_start
     }
   }
 
   // With `--original`, what's run is what the rewriter makes of that file.
-  claim before studio.run_machine(running, _, _, _) {
+  claim before studio.run_machine(rewritten, _, _, _) {
     if options.original is some(file) {
-      any io.read(from, _) returned source {
-        from == file.path() and any form: Form { translation.is_translation(running, source, form) }
+      any io.read(from, _) returned original {
+        from == file.path()
+          and any form: Form { translation.is_translation(rewritten, original, form) }
       }
     }
   }
@@ -184,17 +185,17 @@ fn bundles_text(code: [u8]) -> Text {
 fn read_plugin(plugin: cli.File) -> List<u8> { read_at_most(plugin, layout.max_code_size) }
 
 // Reads a plugin, and any file that it's meant to have been rewritten from.
-fn read_with_original(plugin: cli.File, original: cli.File?) -> (List<u8>, Original?) {
-  file = original else return (read_plugin(plugin), none)
+fn read_with_original(plugin: cli.File, original_file: cli.File?) -> (List<u8>, Original?) {
+  file = original_file else return (read_plugin(plugin), none)
 
   // The rewriter neither takes nor makes a plugin that's too large for the machine, so such a file
   // is refused like any other that doesn't match. Both are read first, so that a file which can't
   // be read is always reported as that.
-  rewritten = read_if_it_fits(plugin, layout.max_code_size)
-  if read_if_it_fits(file, layout.max_code_size) is some(source)
-      and rewritten is some(code)
-      and rewriter.form_of(code, source) is some(form) {
-    return (code, Original { code: source, form })
+  contents = read_if_it_fits(plugin, layout.max_code_size)
+  if read_if_it_fits(file, layout.max_code_size) is some(original)
+      and contents is some(rewritten)
+      and rewriter.form_of(rewritten, original) is some(form) {
+    return (rewritten, Original { code: original, form })
   }
 
   fail Refused { message: "{plugin.text()}: it wasn't rewritten from {file.text()}" }

@@ -7,10 +7,10 @@ pub fn with_tool(scene: fn()) { scenarios.run(main, autostart: false, scene) }
 // Saves the source's plugin as "plugin", without rewriting it.
 pub fn save_assembled(source: Str) { write_file("plugin", assembler.assemble(source)) }
 
-// Saves the source's plugin as "raw", and a rewritten form of it as "plugin".
+// Saves the source's plugin as "original", and a rewritten form of it as "plugin".
 pub fn save_rewritten(source: Str, options: Str) {
-  write_file("raw", assembler.assemble(source))
-  expect run_command("rewrite {options} raw -o plugin").exit_code == 0
+  write_file("original", assembler.assemble(source))
+  expect run_command("rewrite {options} original -o plugin").exit_code == 0
 }
 
 // Runs the file "plugin" on this drawing.
@@ -108,14 +108,14 @@ test "list prints a plugin" with scenarios {
 
 test "rewrite writes a plugin that's accepted, or says why it can't" with scenarios {
   with_tool(() => {
-    write_file("raw", assembler.assemble("store8 [r1], r2"))
-    expect run_command("rewrite raw -o fenced")
+    write_file("original", assembler.assemble("store8 [r1], r2"))
+    expect run_command("rewrite original -o rewritten")
       == CommandResult { stderr: "4 bytes became 1 bundle, with 1 mask added and 0 omitted\n" }
-    expect run_command("verify fenced") == CommandResult { stdout: "accepted: 1 bundle\n" }
+    expect run_command("verify rewritten") == CommandResult { stdout: "accepted: 1 bundle\n" }
 
     message = "can't rewrite 10000000: this instruction uses r15, which is kept for masks"
-    expect run_command("rewrite fenced -o again")
-      == CommandResult { exit_code: 1, stderr: "fence: fenced: {message}\n" }
+    expect run_command("rewrite rewritten -o again")
+      == CommandResult { exit_code: 1, stderr: "fence: rewritten: {message}\n" }
     expect read_file_bytes("again") is none
   })
 }
@@ -203,8 +203,8 @@ test "run says why a plugin stopped" with scenarios {
 
 test "rewrite --strict has the same summary and refusals" with scenarios {
   with_tool(() => {
-    write_file("raw", assembler.assemble("store8 [r1], r2"))
-    expect run_command("rewrite --strict raw -o strict")
+    write_file("original", assembler.assemble("store8 [r1], r2"))
+    expect run_command("rewrite --strict original -o strict")
       == CommandResult { stderr: "4 bytes became 2 bundles, with 1 mask added and 0 omitted\n" }
     expect run_command("verify strict") == CommandResult { stdout: "accepted: 2 bundles\n" }
 

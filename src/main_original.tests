@@ -21,8 +21,8 @@ test "--original names the instruction that stopped a run, and leaves the rest a
 
   with_tool(() => {
     save_rewritten(four_faults, form)
-    expect run_on("sound\n", "--original raw") == CommandResult { stdout: "s*un*\n" }
-    expect run_on(drawing, "--original raw {each("", "--unchecked")}") == CommandResult {
+    expect run_on("sound\n", "--original original") == CommandResult { stdout: "s*un*\n" }
+    expect run_on(drawing, "--original original {each("", "--unchecked")}") == CommandResult {
       exit_code: 1,
       stderr: "{run_on(drawing).stderr}in the original at {place}\n",
     }
@@ -40,7 +40,7 @@ test "--original tells a plugin's own trap from running past its end" with scena
 
   with_tool(() => {
     save_rewritten(source, each("", "--strict"))
-    expect run_on("ink", "--original raw").stderr.ends_with(": it reached a trap\n{place}\n")
+    expect run_on("ink", "--original original").stderr.ends_with(": it reached a trap\n{place}\n")
   })
 }
 
@@ -62,7 +62,7 @@ test "when the steps run out, --original names the instruction that's under way 
     var steps = 0
     for (place, count) in owners {
       for _ in 0..count {
-        expect run_on("ink", "--original raw --max-steps {steps}").stderr
+        expect run_on("ink", "--original original --max-steps {steps}").stderr
           .ends_with(": it used up its {steps.with_noun("step", "steps")}\n{place}\n")
         steps += 1
       }
@@ -71,16 +71,16 @@ test "when the steps run out, --original names the instruction that's under way 
 }
 
 test "--original runs nothing that wasn't rewritten from the file" with scenarios {
-  options = "--original raw {each("", "--unchecked")}"
-  unrelated = refusal("it wasn't rewritten from raw")
+  options = "--original original {each("", "--unchecked")}"
+  unrelated = refusal("it wasn't rewritten from original")
   with_tool(() => {
     save_rewritten("store8 [r2], r1\nhalt", each("", "--strict"))
-    code = read_file_bytes("plugin") else panic("it was saved")
+    rewritten = read_file_bytes("plugin") else panic("it was saved")
 
     // These differ in a pad's filling, by a bundle of traps, and by not being fenced at all.
     for changed in [
-      code[..code.size - 1] + [1],
-      code + List.filled(32, 0),
+      rewritten[..rewritten.size - 1] + [1],
+      rewritten + List.filled(32, 0),
       assembler.assemble("store8 [r2], r1\nhalt"),
     ] {
       write_file("plugin", changed)
@@ -88,9 +88,9 @@ test "--original runs nothing that wasn't rewritten from the file" with scenario
     }
 
     // One is another plugin, and the other can't be rewritten.
-    write_file("plugin", code)
+    write_file("plugin", rewritten)
     for other in ["halt", "bytes 255"] {
-      write_file("raw", assembler.assemble(other))
+      write_file("original", assembler.assemble(other))
       expect run_on("ink", options) == unrelated
     }
 
@@ -110,7 +110,7 @@ test "--original names no instruction for a stop outside the code space" with sc
     each(("", "this is outside its code space"), ("--max-steps 1", "it used up its 1 step"))
   with_tool(() => {
     save_rewritten(source, "")
-    expect run_on("hello\n", "--unchecked --start {start} --original raw {limit}")
+    expect run_on("hello\n", "--unchecked --start {start} --original original {limit}")
       == refusal("stopped at {stop}: {cause}\noutside the original")
   })
 }
@@ -120,11 +120,11 @@ test "--original adds no line to an overwritten drawing, however the run ended" 
   overwrote = refusal("it overwrote 1 byte of the open drawing")
   with_tool(() => {
     save_rewritten("set r0, 0x20000000\nstore8 [r0], r1\nhalt", "")
-    expect run_on("hello\n", "--unchecked --start 10000006 --original raw") == overwrote
+    expect run_on("hello\n", "--unchecked --start 10000006 --original original") == overwrote
 
     // With its `set` skipped, `jump r4` leaves the code space.
     save_rewritten("set r0, 0x20000000\nset r4, 0x10000000\nstore8 [r0], r1\n{end}", "")
-    expect run_on("hello\n", "--unchecked --start 1000000c --original raw --max-steps 9")
+    expect run_on("hello\n", "--unchecked --start 1000000c --original original --max-steps 9")
       == overwrote
   })
 }
@@ -135,11 +135,11 @@ test "--original adds the place where the message says that the run stopped, and
   // A start that skips this `set` leaves the stores aimed at the drawing.
   source = "set r0, 0x20000000\n{random_plugins.effects(seed).replace("r2", "r0")}"
   original = Original { code: assembler.assemble(source), form: :ordinary }
-  code = rewriter.rewrite(original.code).code
+  rewritten = rewriter.rewrite(original.code).code
   with_tool(() => {
     save_rewritten(source, "")
     var at = 0
-    while at < layout.bundle_size and isa.decode(code[at..]) is some(instruction) {
+    while at < layout.bundle_size and isa.decode(rewritten[at..]) is some(instruction) {
       options = "--unchecked --start {listing.address_text(at)} --max-steps {seed % 16}"
       var expected = run_on("a longer drawing", options)
       if expected.stderr.strip_prefix("fence: plugin: stopped at ") is some(rest) {
@@ -147,7 +147,7 @@ test "--original adds the place where the message says that the run stopped, and
         expected.stderr.add("{diagnosis.place_in(original, u32(address))}\n")
       }
 
-      expect run_on("a longer drawing", "{options} --original raw") == expected
+      expect run_on("a longer drawing", "{options} --original original") == expected
       at += instruction.size()
     }
   })

@@ -35,14 +35,14 @@ const old_form = """
 test "--start begins at any effect, and counts steps from there" with scenarios {
   with_tool(() => {
     save_rewritten(three_effects, "")
-    expect run_command("rewrite raw -o plugin").stderr.starts_with("30 bytes became 2 bundles")
+    expect run_command("rewrite original -o plugin").stderr.starts_with("30 bytes became 2 bundles")
     expect run_on("hello\n", "--start 10000000") == CommandResult { stdout: "*ello\n" }
     expect run_on("hello\n", "--start 10000017") == CommandResult { stdout: "hell!\n" }
-    expect run_command("run --unchecked raw drawing --start 1000000B")
+    expect run_command("run --unchecked original drawing --start 1000000B")
       == CommandResult { stdout: "hell!\n" }
 
     stop = "stopped at 10000037: it can't load from 00000006"
-    expect run_on("hello\n", "--start 10000037 --original raw")
+    expect run_on("hello\n", "--start 10000037 --original original")
       == refusal("{stop}\nin the original at 10000019: load8 r3, [r1]")
     expect run_on("hello\n", "--start 10000017 --max-steps 0")
       == refusal("stopped at 10000017: it used up its 0 steps")
@@ -52,7 +52,7 @@ test "--start begins at any effect, and counts steps from there" with scenarios 
 }
 
 test "--start runs nothing from inside an instruction, or outside the plugin" with scenarios {
-  options = each("", "--unchecked", "--original raw")
+  options = each("", "--unchecked", "--original original")
   with_tool(() => {
     save_rewritten(three_effects, "")
     for address in ["10000018", "1000003d", "10000040", "0fffffff", "00000017", "ffffffff"] {
@@ -103,9 +103,9 @@ test "--start begins an effect that stores near where the one before it did" wit
     expect run_on("hello\n", "--start 10000011") == CommandResult { stdout: "h!llo\n" }
 
     save_rewritten(four_effects, "")
-    expect run_command("rewrite raw -o plugin").stderr
+    expect run_command("rewrite original -o plugin").stderr
       == "27 bytes became 4 bundles, with 4 masks added and 0 omitted\n"
-    expect run_on("hello\n", "--start 10000011 --original raw")
+    expect run_on("hello\n", "--start 10000011 --original original")
       == CommandResult { stdout: "h!llo\n" }
     expect run_on("hello\n", "--start 1000003b") == CommandResult { stdout: "he\u{6}lo\n" }
     expect_no_start("10000026")
@@ -122,7 +122,7 @@ test "an old form runs, but not from an effect that shares an earlier one's mask
     expect run_on("ink") == CommandResult { stdout: "\u{3}nk" }
     expect run_on("ink", "--start 10000011") == CommandResult { stdout: "ink" }
     expect_no_start("10000014")
-    expect run_on("ink", "--original raw") == refusal("it wasn't rewritten from raw")
+    expect run_on("ink", "--original original") == refusal("it wasn't rewritten from original")
   })
 }
 
@@ -158,8 +158,11 @@ test "--start only skips a check that would pass" with scenarios {
 }
 
 test "the other refusals come before that of --start" with scenarios {
-  command =
-    each("run raw drawing", "run plugin missing", "run raw drawing --unchecked --original raw")
+  command = each(
+    "run original drawing",
+    "run plugin missing",
+    "run original drawing --unchecked --original original",
+  )
   with_tool(() => {
     save_rewritten(three_effects, "")
     write_file("drawing", "ink")

@@ -38,84 +38,93 @@ type Moves = Map<u32, Bundle>
 // What a pass has packed. If it stopped early, `last` is the offset of the last instruction in it.
 data Pass { packed: Packer, last: Size? }
 
-pub fn rewrite(code: [u8], form: Form = :ordinary) -> Rewritten fails Refusal {
+pub fn rewrite(original: [u8], form: Form = :ordinary) -> Rewritten fails Refusal {
   claim if succeeds { verifier.is_fenced(result.code) }
-  claim if succeeds { is_translation(result.code, code, form) }  // fidelity.stet goes on from this.
-  claim if succeeds { code.size <= layout.max_code_size }
-  claim if succeeds { rewritable.is_well_formed(code) }
-  claim if fails refusal { is_justified(refusal, code, form) }
+
+  // fidelity.stet goes on from this.
+  claim if succeeds { is_translation(result.code, original, form) }
+  claim if succeeds { original.size <= layout.max_code_size }
+  claim if succeeds { rewritable.is_well_formed(original) }
+  claim if fails refusal { is_justified(refusal, original, form) }
   claim never panics
   claim terminates
 
-  var places = find_instructions(code)
-  var moves = find_landings(code, edit places)
+  var places = find_instructions(original)
+  var moves = find_landings(original, edit places)
 
   // The packer's layout doesn't depend on any target. So the first pass, with every landing still
   // in bundle 0, finds where each one goes, and the second writes that in.
-  _ = pack(code, form, places, edit moves)
-  packed = pack(code, form, places, edit moves).packed
+  _ = pack(original, form, places, edit moves)
+  packed = pack(original, form, places, edit moves).packed
   Rewritten { code: packed.code, masks: packed.masks }
 }
 
-// Returns which form of the code the plugin is, byte for byte, or none if it's neither.
-pub fn form_of(plugin: [u8], code: [u8]) -> Form? {
-  claim if result is some(form) { rewrite(code, form) returns new and new.code == plugin }
+// Returns which form of the original `rewritten` is, byte for byte, or none if it's neither.
+pub fn form_of(rewritten: [u8], original: [u8]) -> Form? {
+  claim if result is some(form) {
+    rewrite(original, form) returns made and made.code == rewritten
+  }
+
   claim if result is none {
-    every form: Form { not (rewrite(code, form) returns new and new.code == plugin) }
+    every form: Form {
+      not (rewrite(original, form) returns made and made.code == rewritten)
+    }
   }
 
   for form in Form.all {
-    rewritten = rewrite(code, form) catch _ { continue }
-    if rewritten.code == plugin { return form }
+    made = rewrite(original, form) catch _ { continue }
+    if made.code == rewritten { return form }
   }
 
   none
 }
 
-// Returns the offset of the instruction that a byte of the code's form belongs to, or none if it's
-// past the last. An instruction owns its check and its mask, and the padding before them.
-pub fn origin_of(code: [u8], form: Form, offset: CodeOffset) -> Size? fails Refusal {
-  claim if succeeds { is_origin(result, code, form, offset) }
-  claim if fails refusal { is_justified(refusal, code, form) }
+// Takes an offset in a form of the original, and returns that of the original's instruction which
+// owns it, or none if it's past the last. An instruction owns its check and its mask, and the
+// padding before them.
+pub fn origin_of(original: [u8], form: Form, offset: CodeOffset) -> Size? fails Refusal {
+  claim if succeeds { is_origin(result, original, form, offset) }
+  claim if fails refusal { is_justified(refusal, original, form) }
   claim never panics
   claim terminates
 
-  var places = find_instructions(code)
-  var moves = find_landings(code, edit places)
-  pack(code, form, places, edit moves, until: offset).last
+  var places = find_instructions(original)
+  var moves = find_landings(original, edit places)
+  pack(original, form, places, edit moves, until: offset).last
 }
 
 // Returns a place for each byte, and one for the end, where running on or jumping finds a trap.
-fn find_instructions(code: [u8]) -> List<Place> fails Refusal {
-  claim if succeeds { code.size <= layout.max_code_size }
+fn find_instructions(original: [u8]) -> List<Place> fails Refusal {
+  claim if succeeds { original.size <= layout.max_code_size }
   claim if succeeds {
-    is_readable(code, code.size) and are_places_right(result, code, 0)
+    is_readable(original, original.size) and are_places_right(result, original, 0)
   }
 
   claim if fails refusal {
-    every form: Form { is_justified(refusal, code, form) }
+    every form: Form { is_justified(refusal, original, form) }
   }
 
-  if code.size > layout.max_code_size {
+  if original.size > layout.max_code_size {
     fail Refusal { offset: layout.max_code_size, reason: :too_large }
   }
 
-  var places = List.filled(code.size + 1, Place.inside), at = 0
-  while at < code.size {
-    invariant is_instruction_boundary(code, at)
-      and is_readable(code, at)
-      and places.size == code.size + 1
+  var places = List.filled(original.size + 1, Place.inside), at = 0
+  while at < original.size {
+    invariant is_instruction_boundary(original, at)
+      and is_readable(original, at)
+      and places.size == original.size + 1
     invariant every offset, place in places {
       place
-        == if offset < at and is_instruction_boundary(code, offset) {
+        == if offset < at and is_instruction_boundary(original, offset) {
           Place.instruction
         } else {
           :inside
         }
     }
 
-    proof reading.next_boundary(code, at)
-    instruction = isa.decode(code[at..]) else fail Refusal { offset: at, reason: :bad_instruction }
+    proof reading.next_boundary(original, at)
+    instruction = isa.decode(original[at..])
+      else fail Refusal { offset: at, reason: :bad_instruction }
     if names_register(instruction, hints.scratch) {
       fail Refusal { offset: at, reason: :uses_scratch }
     }
@@ -124,33 +133,33 @@ fn find_instructions(code: [u8]) -> List<Place> fails Refusal {
     at += instruction.size()
   }
 
-  places[code.size] = :instruction
+  places[original.size] = :instruction
   places
 }
 
-fn find_landings(code: [u8], edit places: [Place]) -> Moves fails Refusal {
-  proved require code.size <= layout.max_code_size, is_readable(code, code.size)
-  proved require are_places_right(places, code, 0)
+fn find_landings(original: [u8], edit places: [Place]) -> Moves fails Refusal {
+  proved require original.size <= layout.max_code_size, is_readable(original, original.size)
+  proved require are_places_right(places, original, 0)
   claim if succeeds {
-    rewritable.is_well_formed(code)
-      and are_places_right(places, code, code.size)
+    rewritable.is_well_formed(original)
+      and are_places_right(places, original, original.size)
       and lists(result, places)
   }
 
   claim if fails refusal {
-    every form: Form { is_justified(refusal, code, form) }
+    every form: Form { is_justified(refusal, original, form) }
   }
 
   var moves: Moves = Map(), at = 0
-  while at < code.size {
-    invariant is_instruction_boundary(code, at) and are_places_right(places, code, at)
+  while at < original.size {
+    invariant is_instruction_boundary(original, at) and are_places_right(places, original, at)
     invariant lists(moves, places) and moves.size <= at  // So `moved` finds every target.
     invariant every from in 0..at {
-      not (is_instruction_boundary(code, from) and rewritable.has_bad_target(code, from))
+      not (is_instruction_boundary(original, from) and rewritable.has_bad_target(original, from))
     }
 
-    proof reading.next_boundary(code, at)
-    instruction = instruction_at(code, at)
+    proof reading.next_boundary(original, at)
+    instruction = instruction_at(original, at)
     if instruction.target() is some(target) {
       offset = Int(target) - layout.code_start
       if places.get(offset) is none | some(:inside) {
@@ -170,79 +179,79 @@ fn find_landings(code: [u8], edit places: [Place]) -> Moves fails Refusal {
 // Packs the whole plugin, and notes where each landing goes. With `until`, it only finds out which
 // instruction gets the byte at that offset, and stops there.
 fn pack(
-  code: [u8],
+  original: [u8],
   form: Form,
   places: [Place],
   edit moves: Moves,
   until: CodeOffset? = none,
 ) -> Pass fails Refusal {
-  proved require code.size <= layout.max_code_size, rewritable.is_well_formed(code)
-  proved require are_places_right(places, code, code.size), lists(moves, places)
+  proved require original.size <= layout.max_code_size, rewritable.is_well_formed(original)
+  proved require are_places_right(places, original, original.size), lists(moves, places)
 
   // This is true in the second pass.
-  spec was_settled = are_settled(old moves, code, form, code.size + 1)
+  spec was_settled = are_settled(old moves, original, form, original.size + 1)
   claim lists(moves, places)
-  claim if succeeds and until is none { are_settled(moves, code, form, code.size + 1) }
+  claim if succeeds and until is none { are_settled(moves, original, form, original.size + 1) }
   claim if succeeds and until is none and was_settled {
-    is_translation(result.packed.code, code, form)
+    is_translation(result.packed.code, original, form)
   }
 
-  claim if fails refusal { is_justified(refusal, code, form) }
+  claim if fails refusal { is_justified(refusal, original, form) }
   claim if succeeds and until is none {
     result.packed.code.size <= layout.max_code_size and result.packed.code.size % bundle_size == 0
   }
 
-  claim if succeeds and until is some(offset) { is_origin(result.last, code, form, offset) }
+  claim if succeeds and until is some(offset) { is_origin(result.last, original, form, offset) }
 
   var packed = Packer.new(), at = 0
   loop {
-    invariant is_instruction_boundary(code, at) and lists(moves, places)
-    invariant packed.cursor() == arrival_at(code, form, at)
+    invariant is_instruction_boundary(original, at) and lists(moves, places)
+    invariant packed.cursor() == arrival_at(original, form, at)
     invariant match until {
       some(offset) => packed.code.size <= offset
-      none => are_settled(moves, code, form, at)
+      none => are_settled(moves, original, form, at)
     }
 
     invariant if was_settled {
-      are_settled(moves, code, form, code.size + 1)
-        and translation.is_translated_before(packed.code, code, form, at)
+      are_settled(moves, original, form, original.size + 1)
+        and translation.is_translated_before(packed.code, original, form, at)
     }
 
     invariant packed.code.size <= layout.code_space
-    decreases code.size - at
+    decreases original.size - at
 
     spec before = packed.code
     is_landing = places[at] is :landing
-    if is_landing or at == code.size { packed.finish_bundle() }
-    prove packed.cursor() == cursor_at(code, form, at)
-    proof translation.cursor_is_inside(code, form, at)
+    if is_landing or at == original.size { packed.finish_bundle() }
+    prove packed.cursor() == cursor_at(original, form, at)
+    proof translation.cursor_is_inside(original, form, at)
     if packed.code.size > layout.max_code_size { fail Refusal { offset: at, reason: :too_large } }
     if is_landing and until is none {
       moves[u32(layout.code_start + at)] = packed.code.size / bundle_size
     }
 
     proof if was_settled {
-      translation.stays_translated(before, packed.code, code, form, at)
+      translation.stays_translated(before, packed.code, original, form, at)
     }
 
-    if at == code.size { return Pass { packed, last: none } }
+    if at == original.size { return Pass { packed, last: none } }
 
-    proof reading.next_boundary(code, at)
-    instruction = instruction_at(code, at)
+    proof reading.next_boundary(original, at)
+    instruction = instruction_at(original, at)
     next = at + instruction.size()  // This is quicker right after decoding than after packing.
     prove if instruction.target() is some(target) {
-      reading.is_landing(code, target - layout.code_start) and moves.has(target)
+      reading.is_landing(original, target - layout.code_start) and moves.has(target)
     }
 
-    proof translation.next_arrival(code, form, at, retargeted(instruction, moves))
-    proof translation.cursor_is_inside(code, form, reading.end_of(code, at))
+    proof translation.next_arrival(original, form, at, retargeted(instruction, moves))
+    proof translation.cursor_is_inside(original, form, reading.end_of(original, at))
     spec aligned = packed.code
     add_any_check(edit packed, form, instruction, at)
     packed.add(retargeted(instruction, moves))
     proof if was_settled {
-      translation.stays_translated(aligned, packed.code, code, form, at)
-      prove retargeted(instruction, moves) == translation.relocated(code, form, instruction)
-      prove translation.is_translated_at(packed.code, code, form, at)
+      translation.stays_translated(aligned, packed.code, original, form, at)
+      prove retargeted(instruction, moves) == translation.relocated(original, form, instruction)
+      prove translation.is_translated_at(packed.code, original, form, at)
     }
 
     if until is some(offset) and offset < packed.code.size { return Pass { packed, last: at } }
@@ -263,10 +272,10 @@ fn add_any_check(edit packed: Packer, form: Form, instruction: Instruction, at: 
 }
 
 // It's inline since a call for each instruction slows rewriting by up to a half.
-inline fn instruction_at(code: [u8], at: Size) -> Instruction {
-  claim result == reading.instruction_at(code, at)
+inline fn instruction_at(original: [u8], at: Size) -> Instruction {
+  claim result == reading.instruction_at(original, at)
 
-  isa.decode(code[at..]) else panic("find_instructions has decoded all of the code")
+  isa.decode(original[at..]) else panic("find_instructions has decoded all of the code")
 }
 
 fn retargeted(instruction: Instruction, moves: Moves) -> Instruction {
@@ -298,54 +307,58 @@ fn names_register(instruction: Instruction, register: Register) -> Bool {
 
 // The rest of this file is for the claims alone.
 
-pub proof fn strict_refuses_what_ordinary_does(code: [u8]) {
-  claim if rewrite(code, :strict) returns _ { rewrite(code, :ordinary) succeeds }
+pub proof fn strict_refuses_what_ordinary_does(original: [u8]) {
+  claim if rewrite(original, :strict) returns _ { rewrite(original, :ordinary) succeeds }
 
-  if rewrite(code, :strict) returns _ { translation.strict_is_no_smaller(code, code.size) }
+  if rewrite(original, :strict) returns _ {
+    translation.strict_is_no_smaller(original, original.size)
+  }
 }
 
 // README.md promises these numbers of instructions.
-pub proof fn there_is_always_room(code: [u8], form: Form) {
-  require rewritable.is_well_formed(code), code.size <= layout.max_code_size
-  require reading.count_before(code, code.size) <= if form is :strict { 262_143 } else { 524_287 }
+pub proof fn there_is_always_room(original: [u8], form: Form) {
+  require rewritable.is_well_formed(original), original.size <= layout.max_code_size
+  require reading.count_before(original, original.size)
+    <= if form is :strict { 262_143 } else { 524_287 }
 
-  claim rewrite(code, form) succeeds
+  claim rewrite(original, form) succeeds
 
-  translation.size_is_bounded(code, form, code.size)
+  translation.size_is_bounded(original, form, original.size)
 }
 
 // What the refusal says of the code is true.
-spec fn is_justified(refusal: Refusal, code: [u8], form: Form) -> Bool {
+spec fn is_justified(refusal: Refusal, original: [u8], form: Form) -> Bool {
   at = refusal.offset
   match refusal.reason {
-    :bad_instruction => is_instruction_boundary(code, at) and rewritable.is_garbled(code, at)
-    :uses_scratch => is_instruction_boundary(code, at) and rewritable.names_r15(code, at)
-    :bad_target => is_instruction_boundary(code, at) and rewritable.has_bad_target(code, at)
-    :too_large => max(code.size, translation.packed_size(code, form)) > layout.max_code_size
+    :bad_instruction =>
+      is_instruction_boundary(original, at) and rewritable.is_garbled(original, at)
+    :uses_scratch => is_instruction_boundary(original, at) and rewritable.names_r15(original, at)
+    :bad_target => is_instruction_boundary(original, at) and rewritable.has_bad_target(original, at)
+    :too_large => max(original.size, translation.packed_size(original, form)) > layout.max_code_size
   }
 }
 
 // The byte belongs to the instruction at `origin`, or is past the last if there's no origin.
-spec fn is_origin(origin: Size?, code: [u8], form: Form, offset: Int) -> Bool {
+spec fn is_origin(origin: Size?, original: [u8], form: Form, offset: Int) -> Bool {
   match origin {
-    some(at) => translation.owns(code, form, at, offset)
-    none => offset >= arrival_at(code, form, code.size).at
+    some(at) => translation.owns(original, form, at, offset)
+    none => offset >= arrival_at(original, form, original.size).at
   }
 }
 
-spec fn is_readable(code: [u8], end: Int) -> Bool {
+spec fn is_readable(original: [u8], end: Int) -> Bool {
   every at in 0..end {
-    if is_instruction_boundary(code, at) {
-      not rewritable.is_garbled(code, at) and not rewritable.names_r15(code, at)
+    if is_instruction_boundary(original, at) {
+      not rewritable.is_garbled(original, at) and not rewritable.names_r15(original, at)
     }
   }
 }
 
 // The places are right, if only the instructions before `end` count as naming landings.
-spec fn are_places_right(places: [Place], code: [u8], end: Int) -> Bool {
-  places.size == code.size + 1 and every at, place in places {
-    (place is not :inside) == is_instruction_boundary(code, at)
-      and (place is :landing) == reading.is_named(code, at, end)
+spec fn are_places_right(places: [Place], original: [u8], end: Int) -> Bool {
+  places.size == original.size + 1 and every at, place in places {
+    (place is not :inside) == is_instruction_boundary(original, at)
+      and (place is :landing) == reading.is_named(original, at, end)
   }
 }
 
@@ -356,11 +369,11 @@ spec fn lists(moves: Moves, places: [Place]) -> Bool {
 }
 
 // Each landing before `end` is listed with the bundle that it really goes in.
-spec fn are_settled(moves: Moves, code: [u8], form: Form, end: Int) -> Bool {
+spec fn are_settled(moves: Moves, original: [u8], form: Form, end: Int) -> Bool {
   every at in 0..min(end, layout.code_space) {
-    if is_instruction_boundary(code, at) and reading.is_landing(code, at) {
+    if is_instruction_boundary(original, at) and reading.is_landing(original, at) {
       moves.get(u32(layout.code_start + at)) is some(bundle)
-        and bundle * bundle_size == cursor_at(code, form, at).at
+        and bundle * bundle_size == cursor_at(original, form, at).at
     }
   }
 }

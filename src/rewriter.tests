@@ -58,8 +58,8 @@ test "a strict form has a bundle that checks each store and indirect jump" {
     pad 18
     """
 
-  code = assembler.assemble("set r1, 0x20000000\nstore32 [r1+4], r2\njump r3")
-  expect rewrite(code, :strict).code == assembler.assemble(expected)
+  original = assembler.assemble("set r1, 0x20000000\nstore32 [r1+4], r2\njump r3")
+  expect rewrite(original, :strict).code == assembler.assemble(expected)
 }
 
 test "a call returns to the instruction after it" {
@@ -85,8 +85,8 @@ test "a store to the drawing lands in the plugin's own data" {
 }
 
 test "a store to the drawing stops a strict form" {
-  code = rewrite(assembler.assemble("store8 [r0+1], r1\nhalt"), :strict).code
-  outcome = studio.run(code, [7, 7], 100)
+  strict = rewrite(assembler.assemble("store8 [r0+1], r1\nhalt"), :strict).code
+  outcome = studio.run(strict, [7, 7], 100)
   expect outcome.stop == :trapped and outcome.canvas() == [7, 7]
 }
 
@@ -179,15 +179,15 @@ test "a mask isn't shared across a shift of its base" {
 }
 
 // Expects the plugin to halt, and to leave the same memory whether or not it's been rewritten.
-fn expect_same_result(code: [u8]) {
-  before = studio.run_machine(code, [], 100)
-  after = studio.run(rewrite(code).code, [], 100)
+fn expect_same_result(original: [u8]) {
+  before = studio.run_machine(original, [], 100)
+  after = studio.run(rewrite(original).code, [], 100)
   expect before.stop == :halted and after.stop == :halted
   expect after.machine.memory == before.machine.memory
 }
 
-test "any bytes are refused, or rewritten to code that's accepted" (code: List<u8>) {
-  verifier.verify((rewrite(code, each(Form.all)) catch _ { return }).code)
+test "any bytes are refused, or rewritten to code that's accepted" (original: List<u8>) {
+  verifier.verify((rewrite(original, each(Form.all)) catch _ { return }).code)
 }
 
 test "any instructions with proper targets are rewritten, and accepted" (
@@ -197,10 +197,10 @@ test "any instructions with proper targets are rewritten, and accepted" (
   var starts: List<Int> = [0]
   for instruction in usable { starts.push(starts[starts.size - 1] + instruction.size()) }
 
-  var code = List<u8>()
+  var original = List<u8>()
   for instruction in usable {
     aim = u32(layout.code_start + starts[Int(instruction.target() else 0) % starts.size])
-    isa.encode(edit code, match instruction {
+    isa.encode(edit original, match instruction {
       :address(to, _) => :address(to, aim)
       :branch(condition, left, right, _) => :branch(condition, left, right, aim)
       :jump(_) => :jump(aim)
@@ -209,13 +209,13 @@ test "any instructions with proper targets are rewritten, and accepted" (
     })
   }
 
-  verifier.verify(rewrite(code, each(Form.all)).code)
+  verifier.verify(rewrite(original, each(Form.all)).code)
 }
 
 test "a plugin that behaves gives the same result after it's rewritten" (seed: u32) {
-  code = assembler.assemble(random_plugins.source(seed, is_faulty: false))
-  before = studio.run_machine(code, [1, 2, 3], 100_000)
-  after = studio.run(rewrite(code, each(Form.all)).code, [1, 2, 3], 100_000)
+  original = assembler.assemble(random_plugins.source(seed, is_faulty: false))
+  before = studio.run_machine(original, [1, 2, 3], 100_000)
+  after = studio.run(rewrite(original, each(Form.all)).code, [1, 2, 3], 100_000)
   expect before.stop == :halted and after.stop == :halted
   expect after.machine.memory == before.machine.memory
 
@@ -229,11 +229,11 @@ test "faulty plugins overwrite the drawing until they're rewritten" {
   drawing = List.filled(64, u8(0xaa))
   var harmful = 0
   for seed in 0..50 {
-    code = assembler.assemble(random_plugins.source(seed, is_faulty: true))
-    harmful += Int(studio.run_machine(code, drawing, 2000).machine.memory.drawing != drawing)
+    original = assembler.assemble(random_plugins.source(seed, is_faulty: true))
+    harmful += Int(studio.run_machine(original, drawing, 2000).machine.memory.drawing != drawing)
 
-    fenced = studio.run(rewrite(code).code, drawing, 2000)
-    helpers.expect_no_harm(fenced, drawing)
+    after = studio.run(rewrite(original).code, drawing, 2000)
+    helpers.expect_no_harm(after, drawing)
   }
 
   expect harmful >= 10
@@ -242,11 +242,11 @@ test "faulty plugins overwrite the drawing until they're rewritten" {
 // A hostile author needn't use the rewriter, but its output is the best place to look for a hole.
 test "rewritten code with a changed byte is rejected, or still does no harm" (seed: u32) {
   drawing = List.filled(64, u8(0xaa))
-  code = rewritten(random_plugins.source(seed, is_faulty: true))
+  ordinary = rewritten(random_plugins.source(seed, is_faulty: true))
   var rng = random.new(seed)
   for _ in 0..10 {
-    var changed = copy code
-    changed[rng.below(code.size)] ^= u8(1) << rng.below(8)
+    var changed = copy ordinary
+    changed[rng.below(ordinary.size)] ^= u8(1) << rng.below(8)
     outcome = studio.run(changed, drawing, 2000) catch _ { continue }
     helpers.expect_no_harm(outcome, drawing)
   }

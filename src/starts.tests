@@ -11,10 +11,10 @@ fn some_addresses(code: [u8], seed: u32) -> List<u32> {
 
 test "a faulty plugin does no harm, wherever it starts" (seed: u32) {
   drawing = List.filled(64, u8(0xaa))
-  raw = assembler.assemble(random_plugins.source(seed, is_faulty: true))
-  code = rewriter.rewrite(raw).code
-  for address in some_addresses(code, seed) {
-    outcome = studio.run(code, drawing, 100, address) catch studio.BadStart(_) { continue }
+  original = assembler.assemble(random_plugins.source(seed, is_faulty: true))
+  rewritten = rewriter.rewrite(original).code
+  for address in some_addresses(rewritten, seed) {
+    outcome = studio.run(rewritten, drawing, 100, address) catch studio.BadStart(_) { continue }
     helpers.expect_no_harm(outcome, drawing)
   }
 }
@@ -30,14 +30,14 @@ test "wherever a strict form starts, it's called stray if and only if its store 
     ("call r0", :jump(0x4000_0000)),
   )
 
-  raw = assembler.assemble("halt\n{source}")
-  code = rewriter.rewrite(raw, :strict).code
+  original = assembler.assemble("halt\n{source}")
+  rewritten = rewriter.rewrite(original, :strict).code
   var runs = 0
-  for at in 0..code.size {
-    if rewriter.origin_of(raw, :strict, at) != 1 { continue }
+  for at in 0..rewritten.size {
+    if rewriter.origin_of(original, :strict, at) != 1 { continue }
     address = u32(layout.code_start + at)
-    outcome = studio.run(code, [], 100, address) catch studio.BadStart(_) { continue }
-    expect checks.stray_at(code, outcome.machine) == stray
+    outcome = studio.run(rewritten, [], 100, address) catch studio.BadStart(_) { continue }
+    expect checks.stray_at(rewritten, outcome.machine) == stray
     runs += 1
   }
 
@@ -45,13 +45,13 @@ test "wherever a strict form starts, it's called stray if and only if its store 
 }
 
 test "a strict form can start at each of the plugin's own instructions" (seed: u32) {
-  raw = assembler.assemble(random_plugins.source(seed, is_faulty: true))
-  code = rewriter.rewrite(raw, :strict).code
-  var owner = rewriter.origin_of(raw, :strict, Int(seed) % code.size)
-  for address in some_addresses(code, seed) {
-    next = rewriter.origin_of(raw, :strict, Int(address) - layout.code_start) else break
+  original = assembler.assemble(random_plugins.source(seed, is_faulty: true))
+  rewritten = rewriter.rewrite(original, :strict).code
+  var owner = rewriter.origin_of(original, :strict, Int(seed) % rewritten.size)
+  for address in some_addresses(rewritten, seed) {
+    next = rewriter.origin_of(original, :strict, Int(address) - layout.code_start) else break
     if next != owner {
-      expect studio.run(code, [], 0, address).machine.pc == address
+      expect studio.run(rewritten, [], 0, address).machine.pc == address
     }
 
     owner = next
@@ -61,44 +61,44 @@ test "a strict form can start at each of the plugin's own instructions" (seed: u
 const blank: studio.Drawing = List.filled(64, u8('.'))
 
 // Expects a form to start at `start`, and to do what the original does from its offset `at`.
-fn expect_same_from(raw: [u8], at: Int, code: [u8], start: Int) {
-  after = studio.run(code, blank, 1000, u32(layout.code_start + start))
-  before = studio.run_machine(raw, blank, 100, u32(layout.code_start + at))
+fn expect_same_from(original: [u8], at: Int, rewritten: [u8], start: Int) {
+  after = studio.run(rewritten, blank, 1000, u32(layout.code_start + start))
+  before = studio.run_machine(original, blank, 100, u32(layout.code_start + at))
   if before.stop == :left_code_space { return }  // It jumped through a register that wasn't set.
 
   expect before.stop is some(:halted | :trapped)
   expect after.stop == before.stop and after.canvas() == before.canvas()
-  expect checks.stray_at(code, after.machine) is none
+  expect checks.stray_at(rewritten, after.machine) is none
 }
 
 test "every effect can be started, and gives the original's result" (seed: u32) {
-  raw = assembler.assemble(random_plugins.effects(seed))
+  original = assembler.assemble(random_plugins.effects(seed))
   form = each(checks.Form.all)
-  code = rewriter.rewrite(raw, form).code
+  rewritten = rewriter.rewrite(original, form).code
   var at = 0, start = 0
-  while isa.decode(raw[at..]) is some(last) and at + last.size() < raw.size {
+  while isa.decode(original[at..]) is some(last) and at + last.size() < original.size {
     at += last.size()
     if last is not :halt | :trap | :jump(_) | :jump_via(_) { continue }
 
     // It may be started at any padding that it was given, or after that.
-    while rewriter.origin_of(raw, form, start) != at { start += 1 }
-    expect_same_from(raw, at, code, start)
-    while isa.decode(code[start..]) is some(:pad(size))
-        and rewriter.origin_of(raw, form, start + size) == at {
+    while rewriter.origin_of(original, form, start) != at { start += 1 }
+    expect_same_from(original, at, rewritten, start)
+    while isa.decode(rewritten[start..]) is some(:pad(size))
+        and rewriter.origin_of(original, form, start + size) == at {
       start += size
-      expect_same_from(raw, at, code, start)
+      expect_same_from(original, at, rewritten, start)
     }
   }
 }
 
 test "wherever a form may start, it does what the original does from that instruction" (seed: u32) {
-  raw = assembler.assemble(random_plugins.effects(seed))
+  original = assembler.assemble(random_plugins.effects(seed))
   form = each(checks.Form.all)
-  code = rewriter.rewrite(raw, form).code
-  for address in some_addresses(code, seed) {
+  rewritten = rewriter.rewrite(original, form).code
+  for address in some_addresses(rewritten, seed) {
     start = Int(address) - layout.code_start
-    at = rewriter.origin_of(raw, form, start) else break
-    expect_same_from(raw, at, code, start) catch studio.BadStart(_) { continue }
+    at = rewriter.origin_of(original, form, start) else break
+    expect_same_from(original, at, rewritten, start) catch studio.BadStart(_) { continue }
   }
 }
 
