@@ -4,8 +4,8 @@ import core/isa { Instruction }
 import core/layout { code_start }
 import ./hints { scratch }
 import ./machine { Machine, Registers, State, address_of, executed, leads_to, running }
-import ./reading { instruction_at }
 import ./plan { Cursor, Mask }
+import ./reading { instruction_at }
 
 // Two pads, the three instructions of a mask, and what it protects.
 pub const most_steps = 6

@@ -7,60 +7,74 @@ import ./conduct { Marks }
 import ./hints { scratch }
 import ./machine { Machine, Memory, Registers, address_of, executed }
 import ./reading
-import ./translation { cursor_at, relocated }
 import ./rewritable
+import ./translation { cursor_at, relocated }
 
-// `raw` is the address of an instruction that has moved to the entry `fenced`.
-pub spec fn has_moved(code: [u8], form: Form, raw: u32, fenced: u32) -> Bool {
-  at = raw - code_start
-  reading.is_instruction_boundary(code, at)
+// `in_original` is the address of an instruction that has moved to the entry `in_rewritten`.
+pub spec fn has_moved(original: [u8], form: Form, in_original: u32, in_rewritten: u32) -> Bool {
+  at = in_original - code_start
+  reading.is_instruction_boundary(original, at)
     and at < layout.code_space
-    and layout.is_entry(fenced)
-    and fenced == code_start + cursor_at(code, form, at).at
+    and layout.is_entry(in_rewritten)
+    and in_rewritten == code_start + cursor_at(original, form, at).at
 }
 
 pub spec fn registers_match(
-  code: [u8],
+  original: [u8],
   form: Form,
   marks: Marks,
-  raw: Registers,
-  fenced: Registers,
+  in_original: Registers,
+  in_rewritten: Registers,
 ) -> Bool {
   every register in 0..scratch {
     if marks.registers[register] {
-      has_moved(code, form, raw[register], fenced[register])
+      has_moved(original, form, in_original[register], in_rewritten[register])
     } else {
-      raw[register] == fenced[register]
+      in_original[register] == in_rewritten[register]
     }
   }
 }
 
 pub spec fn memories_match(
-  code: [u8],
+  original: [u8],
   form: Form,
   marks: Marks,
-  raw: Memory,
-  fenced: Memory,
+  in_original: Memory,
+  in_rewritten: Memory,
 ) -> Bool {
-  raw.drawing == fenced.drawing
-    and data_matches(code, form, marks, raw.plugin_data, fenced.plugin_data)
+  in_original.drawing == in_rewritten.drawing
+    and data_matches(original, form, marks, in_original.plugin_data, in_rewritten.plugin_data)
 }
 
-spec fn data_matches(code: [u8], form: Form, marks: Marks, raw: [u8], fenced: [u8]) -> Bool {
-  raw.size == layout.data_size
-    and fenced.size == layout.data_size
+spec fn data_matches(
+  original: [u8],
+  form: Form,
+  marks: Marks,
+  in_original: [u8],
+  in_rewritten: [u8],
+) -> Bool {
+  in_original.size == layout.data_size
+    and in_rewritten.size == layout.data_size
     and marks.bytes.size == layout.data_size
-    and (every at in 0..layout.data_size { marks.bytes[at] is not :plain or raw[at] == fenced[at] })
+    and (every at in 0..layout.data_size {
+      marks.bytes[at] is not :plain or in_original[at] == in_rewritten[at]
+    })
     and every at in 0..layout.data_size {
-      not marks.has_address(at) or words_match(code, form, raw, fenced, at)
+      not marks.has_address(at) or words_match(original, form, in_original, in_rewritten, at)
     }
 }
 
-spec fn words_match(code: [u8], form: Form, raw: [u8], fenced: [u8], at: Int) -> Bool {
+spec fn words_match(
+  original: [u8],
+  form: Form,
+  in_original: [u8],
+  in_rewritten: [u8],
+  at: Int,
+) -> Bool {
   0 <= at <= layout.data_size
-    and raw.le32(at) is some(address)
-    and fenced.le32(at) is some(moved)
-    and has_moved(code, form, address, moved)
+    and in_original.le32(at) is some(address)
+    and in_rewritten.le32(at) is some(moved)
+    and has_moved(original, form, address, moved)
 }
 
 pub spec fn marks_after(before: Marks, instruction: Instruction, registers: Registers) -> Marks {
@@ -72,43 +86,48 @@ pub spec fn marks_after(before: Marks, instruction: Instruction, registers: Regi
 // If an instruction behaves, it and its relocated copy keep the two machines matched. They both
 // stop, or both go on to the next instruction, or jump to the same one.
 pub proof fn execution_matches(
-  code: [u8],
+  original: [u8],
   form: Form,
   marks: Marks,
   instruction: Instruction,
-  raw: Machine,
-  fenced: Machine,
+  in_original: Machine,
+  in_rewritten: Machine,
 ) {
-  require rewritable.is_well_formed(code)
-  require registers_match(code, form, marks, raw.registers, fenced.registers),
-    memories_match(code, form, marks, raw.memory, fenced.memory)
-  require marks.allow(instruction, raw.registers), not reading.operands(instruction).has(scratch)
+  require rewritable.is_well_formed(original)
+  require registers_match(original, form, marks, in_original.registers, in_rewritten.registers),
+    memories_match(original, form, marks, in_original.memory, in_rewritten.memory)
+  require marks.allow(instruction, in_original.registers),
+    not reading.operands(instruction).has(scratch)
   require if instruction.target() is some(target) {
-    has_moved(code, form, target, translation.new_address(code, form, target))
+    has_moved(original, form, target, translation.new_address(original, form, target))
   }
 
-  spec raw_next = raw.pc +% u32(instruction.size())
-  spec fenced_next = fenced.pc +% u32(instruction.size())
+  spec original_next = in_original.pc +% u32(instruction.size())
+  spec rewritten_next = in_rewritten.pc +% u32(instruction.size())
 
-  require if instruction is :call(_) | :call_via(_) { has_moved(code, form, raw_next, fenced_next) }
+  require if instruction is :call(_) | :call_via(_) {
+    has_moved(original, form, original_next, rewritten_next)
+  }
 
-  spec later = marks_after(marks, instruction, raw.registers)
-  spec a = executed(raw, instruction)
-  spec b = executed(fenced, relocated(code, form, instruction))
+  spec later = marks_after(marks, instruction, in_original.registers)
+  spec a = executed(in_original, instruction)
+  spec b = executed(in_rewritten, relocated(original, form, instruction))
   claim a.stop == b.stop
-  claim memories_match(code, form, later, a.machine.memory, b.machine.memory)
+  claim memories_match(original, form, later, a.machine.memory, b.machine.memory)
   claim a.stop is not none
-    or registers_match(code, form, later, a.machine.registers, b.machine.registers)
+    or registers_match(original, form, later, a.machine.registers, b.machine.registers)
   claim a.stop is not none
-    or has_moved(code, form, a.machine.pc, b.machine.pc)
-    or instruction is not :jump_via(_) and a.machine.pc == raw_next and b.machine.pc == fenced_next
+    or has_moved(original, form, a.machine.pc, b.machine.pc)
+    or instruction is not :jump_via(_)
+      and a.machine.pc == original_next
+      and b.machine.pc == rewritten_next
 
   // Two code addresses compare as they did before they moved.
   if instruction is :branch(_, left, right, _)
       and marks.registers[left]
       and marks.registers[right] {
-    low = min(raw.registers[left], raw.registers[right]) - code_start
-    high = max(raw.registers[left], raw.registers[right]) - code_start
-    if low < high { translation.order_is_kept(code, form, low, high) }
+    low = min(in_original.registers[left], in_original.registers[right]) - code_start
+    high = max(in_original.registers[left], in_original.registers[right]) - code_start
+    if low < high { translation.order_is_kept(original, form, low, high) }
   }
 }

@@ -8,8 +8,8 @@ import core/layout { bundle_size }
 import core/verifier { facts_after, no_facts }
 import ./checks { Aim }
 import ./hints { Hints, scratch }
-import ./reading
 import ./plan { Cursor }
+import ./reading
 
 const mask_size = 2 * isa.compute_with_size  // A mask is an `and` and an `or`.
 

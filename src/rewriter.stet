@@ -7,10 +7,10 @@ import core/layout { bundle_size }
 import core/verifier
 import ./checks { Form }
 import ./hints
-import ./reading { is_instruction_boundary }
 import ./packer { MaskCounts, Packer }
-import ./translation { arrival_at, cursor_at, is_translation }
+import ./reading { is_instruction_boundary }
 import ./rewritable
+import ./translation { arrival_at, cursor_at, is_translation }
 
 pub table Reason  | message: Str {
   bad_instruction | "this isn't an instruction"
