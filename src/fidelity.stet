@@ -10,7 +10,7 @@ import ./check_proofs
 import ./checks { Form, aim_of }
 import ./conduct { Marks }
 import ./hints
-import ./machine { Machine, State, after_steps, executed, leads_to, running, stepped }
+import ./machine { Machine, State, after_steps, executed, running, stepped }
 import ./masking { at_offset }
 import ./matching { has_moved, memories_match, registers_match }
 import ./reading { end_of, instruction_at, is_instruction_boundary }
@@ -207,7 +207,8 @@ proof fn group_keeps_up(
   spec later = matching.marks_after(marks, instruction, in_original.registers)
   spec a = executed(in_original, instruction)
   spec b = after_group(rewritten, original, form, in_original, in_rewritten)
-  claim leads_to(rewritten, running(in_rewritten), b, slowdown(form) - 1)
+
+  // This leaves one step for any padding before the next instruction.
   claim machine.moves_to(rewritten, in_rewritten, b, slowdown(form) - 1)
   claim a.stop == b.stop
     and memories_match(original, form, later, a.machine.memory, b.machine.memory)
@@ -229,6 +230,7 @@ proof fn group_keeps_up(
   aim = aim_of(form, instruction)
   cursor = cursor_at(original, form, at).checked(aim)
   ready = check_proofs.passed(cursor_at(original, form, at), aim, in_rewritten)
+  check_steps = if form is :strict { check_proofs.most_steps } else { 0 }
   if aim is some(checked) {
     check_proofs.check_runs(rewritten, cursor_at(original, form, at), checked, in_rewritten)
   }
@@ -236,15 +238,7 @@ proof fn group_keeps_up(
   prove registers_match(original, form, marks, in_original.registers, ready.registers)
   prove masking.is_well_aimed(moved, ready.registers)
   masking.packed_code_runs(rewritten, cursor, moved, ready)
-  machine.leads_on(
-    rewritten,
-    running(in_rewritten),
-    running(ready),
-    b,
-    slowdown(form) - 7,
-    masking.most_steps,
-  )
-  machine.moves_on(rewritten, in_rewritten, ready, b, slowdown(form) - 7, masking.most_steps)
+  machine.moves_on(rewritten, in_rewritten, ready, b, check_steps, masking.most_steps)
   masking.masks_change_nothing(cursor, moved, ready)
   matching.execution_matches(
     original,
@@ -272,7 +266,6 @@ pub proof fn copy_keeps_up(
 
   spec next = caught_up(rewritten, original, form, in_original, in_rewritten)
   claim are_in_step(original, form, later, stepped(original, in_original), next)
-  claim leads_to(rewritten, running(in_rewritten), next, slowdown(form))
   claim machine.moves_to(rewritten, in_rewritten, next, slowdown(form))
 
   at = in_original.pc - code_start

@@ -127,7 +127,6 @@ pub proof fn packed_code_runs(
   require code.size <= layout.code_space, plan.is_packed(code, cursor, instruction)
   require before.pc == code_start + cursor.at
 
-  claim leads_to(code, running(before), outcome(cursor, instruction, before), most_steps)
   claim machine.moves_to(code, before, outcome(cursor, instruction, before), most_steps)
 
   group = plan.group_for(cursor, instruction)
