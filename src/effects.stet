@@ -179,10 +179,9 @@ proof fn group_is_safe(rewritten: [u8], cursor: Cursor, instruction: Instruction
       facts_after_mask(facts, group),
     )
     if group.mask is some(mask) {
-      rest = if mask.offset == 0 { start } else { start + 6 }
       added = if mask.offset == 0 { facts } else { learned(facts, mask.add()) }
-      step_is_safe(rewritten, rest + 6, mask.place(), learned(added, mask.clear()))
-      step_is_safe(rewritten, rest, mask.clear(), added)
+      step_is_safe(rewritten, mask.place_at(start), mask.place(), learned(added, mask.clear()))
+      step_is_safe(rewritten, mask.clear_at(start), mask.clear(), added)
       if mask.offset != 0 { step_is_safe(rewritten, start, mask.add(), facts) }
     }
 

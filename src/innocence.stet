@@ -1,11 +1,12 @@
 // Why a plugin is never called stray unless it is. None of this is built into the program.
+import core/isa { Instruction }
 import core/layout { bundle_size, code_start }
 import ./checks { Aim, Form, stray_at }
 import ./conduct { Marks }
 import ./fidelity { are_in_step, caught_up, is_rewriting, last_marks, next_marks, slowdown }
 import ./hints { scratch }
 import ./machine { Machine, State, after_steps, running, stepped }
-import ./plan
+import ./plan { Cursor }
 import ./reading { end_of, instruction_at, is_instruction_boundary }
 import ./rewriter
 import ./studio { Drawing }
@@ -42,9 +43,27 @@ proof fn no_bundle_is_a_check(rewritten: [u8], original: [u8], at: Int, bundle: 
     if instruction_at(original, at) is some(instruction) {
       fidelity.addresses_have_moved(rewritten, original, :ordinary, at, instruction)
       prove not reading.operands(instruction).has(scratch)
+      moved = translation.relocated(original, :ordinary, instruction)
+      group_is_no_check(rewritten, cursor_at(original, :ordinary, at), moved, bundle, aim)
     }
 
     no_bundle_is_a_check(rewritten, original, end_of(original, at), bundle, aim)
+  }
+}
+
+// No check begins in an instruction's padding or its group.
+proof fn group_is_no_check(
+  rewritten: [u8],
+  cursor: Cursor,
+  instruction: Instruction,
+  bundle: Int,
+  aim: Aim,
+) {
+  require plan.is_packed(rewritten, cursor, instruction)
+  require not reading.operands(instruction).has(scratch)
+
+  claim if bundle % bundle_size == 0 and cursor.at <= bundle < cursor.after(instruction).at {
+    not plan.has_check(rewritten, bundle, aim)
   }
 }
 

@@ -160,15 +160,14 @@ proof fn mask_runs(code: [u8], at: Int, mask: Mask, before: Machine) {
     plan.has_mask(code, at, mask),
     before.pc == code_start + at
 
-  spec rest = if mask.offset == 0 { at } else { at + 6 }
-  claim leads_to(code, running(before), running(at_offset(masked(before, mask), rest + 12)), 3)
+  claim leads_to(code, running(before), running(at_offset(masked(before, mask), mask.end(at))), 3)
 
   added = if mask.offset == 0 { running(before) } else { executed(before, mask.add()) }
   cleared = executed(added.machine, mask.clear())
   if mask.offset != 0 { instruction_runs(code, at, mask.add(), before) }
-  instruction_runs(code, rest, mask.clear(), added.machine)
+  instruction_runs(code, mask.clear_at(at), mask.clear(), added.machine)
   machine.leads_on(code, running(before), added, cleared, 1, 1)
-  instruction_runs(code, rest + 6, mask.place(), cleared.machine)
+  instruction_runs(code, mask.place_at(at), mask.place(), cleared.machine)
   machine.leads_on(code, running(before), cleared, executed(cleared.machine, mask.place()), 2, 1)
 }
 

@@ -53,9 +53,18 @@ pub spec fn Mask.clear(self) -> Instruction {
 
 pub spec fn Mask.place(self) -> Instruction { :compute_with(:bit_or, scratch, scratch, @start) }
 
+// Where a mask that begins at `at` has its `and` and its `or`, and where it ends.
+pub spec fn Mask.clear_at(self, at: Int) -> Int {
+  if @offset == 0 { at } else { at + @add().size() }
+}
+
+pub spec fn Mask.place_at(self, at: Int) -> Int { @clear_at(at) + @clear().size() }
+
+pub spec fn Mask.end(self, at: Int) -> Int { @place_at(at) + @place().size() }
+
 pub spec fn Group.mask_size(self) -> Int {
   mask = @mask else return 0
-  if mask.offset == 0 { 12 } else { 18 }
+  mask.end(0)
 }
 
 pub spec fn Group.size(self) -> Int { @mask_size() + @instruction.size() }
@@ -139,10 +148,9 @@ pub spec fn has_padding(code: [u8], from: Int, to: Int) -> Bool {
 }
 
 pub spec fn has_mask(code: [u8], at: Int, mask: Mask) -> Bool {
-  rest = if mask.offset == 0 { at } else { at + 6 }
   (mask.offset == 0 or instruction_at(code, at) == mask.add())
-    and instruction_at(code, rest) == mask.clear()
-    and instruction_at(code, rest + 6) == mask.place()
+    and instruction_at(code, mask.clear_at(at)) == mask.clear()
+    and instruction_at(code, mask.place_at(at)) == mask.place()
 }
 
 // Every instruction in `before` is still there in `after`.
