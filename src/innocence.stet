@@ -39,10 +39,8 @@ proof fn no_bundle_is_a_check(rewritten: [u8], original: [u8], at: Int, bundle: 
   prove translation.is_translated_at(rewritten, original, :ordinary, at)
 
   if at < original.size {
-    reading.next_boundary(original, at)
     if instruction_at(original, at) is some(instruction) {
       fidelity.addresses_have_moved(rewritten, original, :ordinary, at, instruction)
-      prove not reading.operands(instruction).has(scratch)
       moved = translation.relocated(original, :ordinary, instruction)
       group_is_no_check(rewritten, cursor_at(original, :ordinary, at), moved, bundle, aim)
     }
