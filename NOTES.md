@@ -17,18 +17,14 @@ None.
 11. `--original` only ever names the instruction that was under way or due next where the message says that the run stopped.
 
 ## Other rules
-- A plugin behaves if its stores stay in its data, and it jumps only to addresses that it got from `address` or a call. Rewriting moves code, so a plugin that computes with a code address, compares one with a number in the code space, leaves one on the canvas or writes one in a `set` is still confined, but may go elsewhere or give another result. The rewriter doesn't warn of it.
-- An effect is whatever follows a `halt`, a `trap` or a `jump` of either kind in the original. It's packed right after the one before, and no mask is shared or left out because of what came before it.
-- Loads aren't confined, since a plugin has to read the drawing.
-- The rewriter refuses code that has bytes that aren't instructions, names r15, has a target that's neither one of its instructions nor its end, or would outgrow the code space. So it refuses its own output if that has masks. It keeps a plugin's own `pad`s, so they count toward its size.
+- An effect is packed right after the one before it.
+- The rewriter keeps a plugin's own `pad`s, so they count toward its size. It refuses its own output if that has masks, since they use r15.
 - The verifier checks every byte, even one that can't be reached, apart from a `pad`'s filling. It wants whole bundles, and accepts an empty plugin. It reports only the first fault.
 - A plugin has at most 16,777,184 bytes, so the last bundle of the code space is never filled. Running into the unfilled part is a trap.
-- A store into a guard strip, or a load from where nothing is mapped, stops the plugin. A strict form calls that store stray.
-- A store is stray if any of its bytes is outside the data, even one that the ordinary form doesn't mask. A jump or call through a register is stray if its target isn't the start of a bundle in the code space. The ordinary form, which is the default, bends them, and the strict form stops at the first.
-- A stray store's true address is the one that it really aimed at. Through a code address, that's in the rewritten code, and `--original` doesn't turn it back.
-- A strict form's checks are in its own code, and `run` only calls a stop stray if it's at the trap of a whole check. So a plugin's own `trap` is a trap, and so is every trap of an ordinary form.
-- `rewrite --strict` refuses what `rewrite` does, and a plugin whose strict form would outgrow the code space. There has to be room for 100,000 instructions.
-- `run --original FILE` runs nothing unless the plugin is FILE's ordinary or strict form, byte for byte. That's checked before verifying, and with `--unchecked` too. A FILE that can't be rewritten has no such form, and nor has one that's too large for the machine.
+- A store into a guard strip, or a load from where nothing is mapped, stops the plugin.
+- A stray store through a code address is reported at an address in the rewritten code, and `--original` doesn't turn it back.
+- `run` only calls a stop stray if it's at the trap of a whole check, whoever wrote that.
+- `run --original FILE` compares the plugin with FILE's forms before verifying, and with `--unchecked` too. If FILE can't be rewritten, or either file is too large for the machine, it says that the plugin wasn't rewritten from FILE.
 - With `--original`, a mask or a check belongs to the instruction that it protects, and added padding to the instruction after it. So the padding after the last instruction is past the end. `--max-steps` counts them all.
 - The refusals of `--start` that README.md lists come after all of `run`'s others. In them, an instruction is one that `list` shows, which may be a `pad`, but not its filling or a `bytes` line. A mask is whatever the verifier took for one, such as a `set`, and none of it may be skipped, whatever the starting registers hold and whichever way a branch would go. In any plugin, a mask's `add` is an `add` of a number into r15 that comes right before `and r15, r15, 0x00ffffff` in the same bundle. A check is its whole bundle.
 - `run` prints nothing unless the plugin halts with the drawing intact, and never writes the drawing's file. It has no limit on steps unless it's given one.
